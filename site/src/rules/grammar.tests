@@ -1,0 +1,34 @@
+import ./words { parse }
+
+fn read(text: Str) -> List<Text> {
+  readings(parse(text) else panic("unknown word")).map(jobs => jobs.map(job => job.short).join(" "))
+}
+
+test "the brief's two sentences each have one reading" {
+  expect read("THE LIGHT STONE FALLS") == ["det adj noun verb"]
+  expect read("THE STONE LIGHT FALLS") == ["det adj noun verb"]
+}
+
+test "an ambiguous sentence has all of its readings" {
+  expect read("THE GIANT WAVES CALM SHIPS") == ["det adj noun verb noun", "det noun verb adj noun"]
+  expect read("THE ROSE TURNS GOLD") == ["det noun verb adj", "det noun verb noun"]
+}
+
+test "the garden path has a way through" {
+  expect read("THE OLD MAN MY BOATS") == ["det noun verb det noun"]
+}
+
+test "the verb agrees with the subject, and not with a noun that's beside it" {
+  expect read("THE STONE LIGHT GOLD") == []
+  expect read("THE STARS LIGHT GOLD") == ["det noun verb noun"]
+  expect read("GOLD NEAR STARS FALLS") == ["noun prep noun verb"]
+  expect read("STARS NEAR GOLD FALLS") == []
+  expect read("STARS ROSE") == ["noun verb"] and read("GOLD ROSE") == ["noun verb"]
+}
+
+test "some nouns need a determiner, and some verbs need an object" {
+  expect read("GIANT FALLS") == [] and read("THE GIANT FALLS") == ["det noun verb"]
+  expect read("STARS LIGHT") == [] and read("GOLD FALLS STONE") == []
+}
+
+test "no words are no sentence" { expect read("") == [] }
