@@ -1,7 +1,7 @@
-import ./words { parse }
+import ./model { every_order, model_readings, tiles }
 
 fn read(text: Str) -> List<Text> {
-  readings(parse(text) else panic("unknown word")).map(jobs => jobs.map(job => job.short).join(" "))
+  readings(tiles(text)).map(jobs => jobs.map(job => job.short).join(" "))
 }
 
 test "the brief's two sentences each have one reading" {
@@ -32,3 +32,25 @@ test "some nouns need a determiner, and some verbs need an object" {
 }
 
 test "no words are no sentence" { expect read("") == [] }
+
+fn expect_model_agrees(words: [Word]) {
+  found = readings(words)
+  expected = model_readings(words)
+  expect found.size == expected.size and expected.all(jobs => found.has(jobs))
+}
+
+test "every order of some versatile words is read as the model reads it" {
+  set_time_limit(120s)
+  for hand in [
+    "THE ROSE TURNS GOLD FELT PAST",
+    "THE BRAVE WAVES ROUND LIGHT NEAR",
+    "MY THE OLD MAN FALLS FAST",
+    "STARS NEAR GOLD PAST SALT LEFT",
+  ] {
+    for order in every_order(tiles(hand)) { expect_model_agrees(order) }
+  }
+}
+
+test "any words are read as the model reads them" (words: List<Word>) {
+  expect_model_agrees(words[..min(words.size, 9)])
+}
