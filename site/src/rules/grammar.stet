@@ -91,7 +91,9 @@ fn trail(job: Job) -> Stage? {
 
 pub spec fn reads_from(stage: Stage, words: [Word], jobs: [Job]) -> Bool {
   claim if result { jobs.size == words.size }
-  claim if result { every at in 0..words.size { words[at].can_be(jobs[at]) } }
+  claim if result {
+    every at in 0..words.size { words[at].can_be(jobs[at]) }
+  }
 
   if words.is_empty() { return jobs.is_empty() and stage.can_end() }
   if jobs.is_empty() { return false }

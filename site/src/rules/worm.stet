@@ -24,11 +24,16 @@ pub fn eats(words: [Word], at: Int) -> Bool {
   not found.is_empty() and found.all(jobs => jobs.get(at) == :adjective)
 }
 
+pub spec fn survives(words: [Word], word: Word) -> Bool {
+  any at in 0..words.size { words[at] == word and not is_surely_adjective(words, at) }
+}
+
 // The words that are left after dinner, in their order.
 pub fn survivors(words: [Word]) -> List<Word> {
   claim result == range_list(0, words.size)
     .filter(at => not is_surely_adjective(words, at))
     .map(at => words[at])
+  claim every word: Word { result.has(word) == survives(words, word) }
 
   var left = List<Word>()
   for at, word in words {
