@@ -1,0 +1,35 @@
+import ./library { books }
+import ./model { tiles }
+import ./words { spell }
+
+fn line(text: Str) -> Line { Line { words: tiles(text), has_star: true } }
+
+fn tiles_on(progress: Progress) -> Text { spell(progress.page?.tiles else []) }
+
+test "what survives is carried onto the next page" {
+  var progress = Progress(books[0])
+  expect progress.turn(line("THE STONE LIGHT FALLS"))
+  expect tiles_on(progress) == "THE LIGHT FALLS FAST COLD"
+}
+
+test "a page isn't turned by a losing sentence, or by one that leaves out a tile" {
+  var progress = Progress(books[0])
+  expect not progress.turn(line("THE LIGHT STONE FALLS"))
+  expect not progress.turn(line("STONE LIGHT FALLS"))
+  expect tiles_on(progress) == "THE LIGHT STONE FALLS"
+}
+
+test "a word that's left to the player follows them only if it lives" {
+  opening = [line("THE OLD GIANT WAVES CALM"), line("THE COLD GIANT WAVES CALM SHIPS")]
+  spared = resume(books[1], opening + [line("THE CALM GIANT WAVES PAST SHIPS")])
+  expect tiles_on(spared) == "THE GIANT WAVES PAST SHIPS SALT BRAVE"
+  expect spared.page?.goal.to_lose == [:salt, :past]
+  eaten = resume(books[1], opening + [line("THE CALM PAST GIANT WAVES SHIPS")])
+  expect tiles_on(eaten) == "THE GIANT WAVES SHIPS SALT BRAVE"
+  expect eaten.page?.goal.to_lose == [:salt]
+}
+
+test "saved lines count only up to the first that doesn't win" {
+  saved = ["THE STONE LIGHT FALLS", "THE LIGHT FALLS", "THE COLD LIGHT FALLS FAST"]
+  expect resume(books[0], saved.map(text => line(text))).lines.size == 1
+}
