@@ -1,0 +1,28 @@
+.margin { display: flex; flex-direction: column; gap: 14px; font-family: var(--font-heading); }
+h2, p, dl, dd { margin: 0; }
+h2 { font-size: 1.7rem; line-height: 1.1; color: var(--leather); }
+
+.folio {
+  margin-top: -8px;
+  padding-bottom: 12px;
+  border-bottom: 3px double var(--rule);
+  color: var(--faded-ink);
+  font-style: italic;
+}
+
+.note { font-size: 1.1rem; line-height: 1.45; }
+
+.goal { display: flex; flex-direction: column; gap: 8px; }
+.goal div { display: flex; flex-wrap: wrap; align-items: center; gap: 5px; }
+dt { width: 2.3rem; color: var(--faded-ink); font-size: 1rem; font-style: italic; }
+dd { padding: 2px 7px; border: 1px solid; border-radius: 5px; font-size: 0.85rem; font-weight: 700; }
+.to-save dd { border-color: #c08f1c; background: #fdebb0; }
+.to-lose dd { border-color: #8b8f94; background: #e4e4e2; }
+
+@media (width < 62rem) {
+  .margin { gap: 10px; }
+  h2 { font-size: 1.3rem; }
+  .folio { padding-bottom: 6px; }
+  .note { font-size: 1rem; line-height: 1.35; }
+  .goal { flex-flow: row wrap; gap: 6px 16px; }
+}

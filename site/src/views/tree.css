@@ -1,0 +1,33 @@
+svg { display: block; overflow: visible; }
+text { text-anchor: middle; dominant-baseline: central; }
+.short { display: none; }
+
+.branch, .stalk {
+  fill: none;
+  stroke: var(--bark);
+  stroke-linecap: round;
+  vector-effect: non-scaling-stroke;
+}
+.stalk { stroke-width: 1.5; }
+
+.fork {
+  font: italic 16px var(--font-heading);
+  fill: var(--ink);
+  stroke: var(--paper);
+  stroke-width: 6;
+  stroke-linejoin: round;
+  paint-order: stroke;
+}
+
+.pill { fill: color-mix(in srgb, var(--job) 10%, var(--paper)); stroke: var(--job); }
+.leaf { fill: var(--job); stroke: #24511a; stroke-linecap: round; }
+.bud text { font: 600 12px var(--font-sans); fill: var(--job); }
+.job-adjective text { fill: white; }
+
+@container row (width < 40rem) {
+  .long { display: none; }
+  .short { display: inline; }
+  .bud g { scale: 0.46 0.9; }
+  .bud text { font-size: 11px; }
+  .fork { font-size: 14px; }
+}

@@ -1,0 +1,53 @@
+// The drawing of a reading's structure, which hangs over the tiles.
+import ../rules/structure { structure }
+import ../rules/words { Job, Word }
+import ./layout { center, draw, leaf_y, tree_height }
+
+pub view TreeDrawing(words: [Word], jobs: [Job]) {
+  tree = structure(jobs)
+  drawing = draw(tree, words)
+
+  <svg
+    class="tree"
+    width="100%"
+    height={tree_height}
+    role="img"
+    aria-label={tree.outline(words.map(word => word.caps()))}
+  >
+    // The branches stretch with the row, while the labels keep their size.
+    <svg viewBox="0 0 100 {tree_height}" preserveAspectRatio="none">
+      for index, branch in drawing.branches key index {
+        <path
+          class="branch"
+          stroke-width={max(3.5 - F64(branch.depth), 1.5)}
+          d={branch.path(drawing.level_height)}
+        />
+      }
+    </svg>
+    for index, fork in drawing.forks key index {
+      <text class="fork" x="{fork.at.x}%" y={fork.at.y}>
+        <tspan class="long">{fork.kind.label}</tspan>
+        <tspan class="short">{fork.kind.short}</tspan>
+      </text>
+    }
+    for at, job in jobs key at { <Bud job={job} x={center(words, at)}/> }
+  </svg>
+}
+
+// An adjective is drawn as a leaf, since that's what a worm would eat.
+view Bud(job: Job, x: F64) {
+  <svg class="bud job-{job.name}" x="{x}%" y={leaf_y}>
+    <path class="stalk" d="M 0 0 V 30"/>
+    <g>
+      if job == :adjective {
+        <path class="leaf" d="M -48 5 C -36 -22, 22 -22, 50 -7 C 34 22, -24 21, -48 5 l -6 4"/>
+      } else {
+        <rect class="pill" x="-40" y="-12" width="80" height="24" rx="12"/>
+      }
+    </g>
+    <text>
+      <tspan class="long">{job.name}</tspan>
+      <tspan class="short">{job.short}</tspan>
+    </text>
+  </svg>
+}
