@@ -6,3 +6,5 @@
   max-width: max(var(--letters) * 22px, 41rem);
   margin-inline: auto;
 }
+
+.canopy { margin: 0; padding: 0; }

@@ -1,14 +1,17 @@
 // One page being played.
 import extra/sortable
+import widgets/tabs
 import ../rules/arrangement { Arrangement }
-import ../rules/grammar { readings }
+import ../rules/grammar { Reading, readings }
 import ../rules/page { Page }
 import ./layout { row_letters }
+import ./reading_list { ReadingList }
 import ./tiles { Tiles }
 import ./tree { TreeDrawing }
 
 pub view Desk(page: Page) {
   var arrangement = Arrangement(page)
+  var chosen: Reading = []
 
   live board = sortable.board(
     [@arrangement.words],
@@ -20,17 +23,25 @@ pub view Desk(page: Page) {
 
   // While a tile is held, the grammar reads the sentence that dropping it would make.
   live words = {
-    var shown = copy @arrangement
-    if @board.planned is some(move) { shown.move(move.id, move.to.index) }
-    shown.words
+    var planned = copy @arrangement
+    if @board.planned is some(move) { planned.move(move.id, move.to.index) }
+    planned.words
   }
 
   live found = readings(@words)
+  live shown = if @found.has(@chosen) { some(@chosen) } else { @found.first() }
 
   <section class="desk" aria-label="This page">
     <div class="sentence" style.--letters={row_letters(page.tiles)}>
-      if @found.first() is some(jobs) { <TreeDrawing words={@words} jobs={jobs}/> }
+      if @shown is some(jobs) {
+        <tabs.Panel id="readings" class="canopy">
+          <TreeDrawing words={@words} jobs={jobs}/>
+        </tabs.Panel>
+      }
       <Tiles board={@board} page={page}/>
+      if @shown is some(jobs) {
+        <ReadingList words={@words} found={@found} shown={jobs} on.select={@chosen = value}/>
+      }
     </div>
   </section>
 }
