@@ -1,13 +1,15 @@
 // One page being played.
 import extra/sortable
 import widgets/tabs
+import ../remarks
 import ../rules/arrangement { Arrangement }
 import ../rules/grammar { Reading, readings }
 import ../rules/page { Page }
+import ../rules/snag { find_snag }
 import ./layout { row_letters }
 import ./reading_list { ReadingList }
 import ./tiles { Tiles }
-import ./tree { TreeDrawing }
+import ./tree { Stump, TreeDrawing }
 
 pub view Desk(page: Page) {
   var arrangement = Arrangement(page)
@@ -37,8 +39,11 @@ pub view Desk(page: Page) {
         <tabs.Panel id="readings" class="canopy">
           <TreeDrawing words={@words} jobs={jobs}/>
         </tabs.Panel>
+      } else if find_snag(@words) is some(snag) {
+        <Stump words={@words} snag={snag}/>
       }
       <Tiles board={@board} page={page}/>
+      <p class="speech" role="status">{remarks.before_dinner(@words)}</p>
       if @shown is some(jobs) {
         <ReadingList words={@words} found={@found} shown={jobs} on.select={@chosen = value}/>
       }

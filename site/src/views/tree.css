@@ -24,6 +24,11 @@ text { text-anchor: middle; dominant-baseline: central; }
 .bud text { font: 600 12px var(--font-sans); fill: var(--job); }
 .job-adjective text { fill: white; }
 
+.stump .fork { fill: var(--faded-ink); }
+.stump .bud { opacity: 0.55; }
+.query circle { fill: var(--paper); stroke: var(--red); stroke-width: 1.5; stroke-dasharray: 4 3; }
+.query text { font: 700 16px var(--font-sans); fill: var(--red); }
+
 @container row (width < 40rem) {
   .long { display: none; }
   .short { display: inline; }

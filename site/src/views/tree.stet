@@ -1,4 +1,5 @@
 // The drawing of a reading's structure, which hangs over the tiles.
+import ../rules/snag { Snag }
 import ../rules/structure { structure }
 import ../rules/words { Job, Word }
 import ./layout { center, draw, leaf_y, tree_height }
@@ -31,6 +32,26 @@ pub view TreeDrawing(words: [Word], jobs: [Job]) {
       </text>
     }
     for at, job in jobs key at { <Bud job={job} x={center(words, at)}/> }
+  </svg>
+}
+
+// Words that aren't a sentence grow no tree. This shows how far the grammar got.
+pub view Stump(words: [Word], snag: Snag) {
+  stuck_at = min(snag.read.size, words.size - 1)
+
+  <svg class="stump" width="100%" height={tree_height} aria-hidden="true">
+    <text class="fork" x="50%" y="80">"No tree grows until the words make a sentence."</text>
+    for at, job in snag.read key at { <Bud job={job} x={center(words, at)}/> }
+    <svg
+      class="query"
+      x="{center(words, stuck_at)}%"
+      y={if snag.problem == :unfinished { leaf_y - 34.0 } else { leaf_y }}
+    >
+      <circle r="14"/>
+      <text>
+        if snag.problem == :unfinished { "…" } else { "?" }
+      </text>
+    </svg>
   </svg>
 }
 
