@@ -6,10 +6,13 @@ import ../rules/arrangement { Arrangement }
 import ../rules/grammar { Reading, readings }
 import ../rules/page { Page }
 import ../rules/snag { find_snag }
+import ./bookworm { Bookworm }
 import ./layout { row_letters }
 import ./reading_list { ReadingList }
 import ./tiles { Tiles }
 import ./tree { Stump, TreeDrawing }
+
+const resting_x = 30.0
 
 pub view Desk(page: Page) {
   var arrangement = Arrangement(page)
@@ -43,7 +46,12 @@ pub view Desk(page: Page) {
         <Stump words={@words} snag={snag}/>
       }
       <Tiles board={@board} page={page}/>
-      <p class="speech" role="status">{remarks.before_dinner(@words)}</p>
+      <Bookworm
+        x={resting_x}
+        mood={if @found.is_empty() { :doubtful } else { :waiting }}
+        meals={0}
+        speech={remarks.before_dinner(@words)}
+      />
       if @shown is some(jobs) {
         <ReadingList words={@words} found={@found} shown={jobs} on.select={@chosen = value}/>
       }
