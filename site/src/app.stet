@@ -1,9 +1,6 @@
-import ./rules/book { Progress }
-import ./rules/library { books }
+import ./game
 import ./views/desk { Desk }
 import ./views/margin { Margin }
-
-var progress = Progress(books[0])
 
 view Page() {
   <div class="table light">
@@ -14,9 +11,17 @@ view Page() {
       </hgroup>
     </header>
     <main class="book">
-      <div class="left-leaf"><Margin progress={@progress}/></div>
+      <div class="left-leaf"><Margin progress={game.progress}/></div>
       <div class="right-leaf">
-        if @progress.page is some(page) { <Desk page={page}/> }
+        if game.progress.page is some(page) {
+          <Desk
+            key={game.progress.lines.size}
+            page={page}
+            meals={game.progress.meals()}
+            on.win={game.win(value)}
+            on.turn={game.turn_page()}
+          />
+        }
       </div>
     </main>
   </div>

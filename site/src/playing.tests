@@ -13,3 +13,16 @@ pub fn arrange(tab: BrowserTab, text: Str) {
     tab.press("space")
   }
 }
+
+pub fn speech(tab: BrowserTab) -> Text { tab.texts(css(".speech")).join("") }
+
+pub fn dine_on(tab: BrowserTab, text: Str) {
+  arrange(tab, text)
+  tab.click("Let the worm dine")
+  tab.click("Skip to the end")
+}
+
+pub fn win_with(tab: BrowserTab, text: Str) {
+  dine_on(tab, text)
+  tab.click("Turn the page")
+}

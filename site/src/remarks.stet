@@ -1,7 +1,9 @@
 // What the worm says.
 import ./rules/grammar { readings }
+import ./rules/page { Goal }
 import ./rules/snag { Snag, find_snag }
-import ./rules/words { Word, spell }
+import ./rules/words { Job, Word, spell }
+import ./rules/worm { eats, survivors }
 
 // Joins names as in "A, B and C".
 fn listed(names: [Text], conjunction: Str) -> Text {
@@ -35,4 +37,36 @@ fn complaint(words: [Word], snag: Snag) -> Text {
 fn missing(snag: Snag) -> Str {
   if snag.expected.has(:verb) { return "a verb" }
   if snag.read.last() == :verb { "the verb's object" } else { "a noun" }
+}
+
+pub fn on_tasting(words: [Word], at: Int) -> Text {
+  word = words[at].caps()
+  jobs = readings(words).map(reading => reading[at])
+  if eats(words, at) {
+    return if jobs.size == 1 {
+      "{word} is an adjective. Delicious!"
+    } else {
+      "{word} is an adjective in every reading. Delicious!"
+    }
+  }
+
+  others = Job.all.filter(job => job != :adjective and jobs.has(job))
+  named = listed(others.map(job => Text(job.with_article)), "or")
+  if jobs.has(:adjective) {
+    return "{word} might be an adjective, but it might be {named}. I daren't."
+  }
+
+  "{word} is {named} here. Not for me."
+}
+
+pub fn after_dinner(words: [Word], goal: Goal) -> Text {
+  if goal.is_met_by(words) {
+    return "Just as you ordered! That leaves {spell(survivors(words))}."
+  }
+
+  eaten = listed(goal.wrongly_eaten(words).map(word => word.caps()), "and")
+  spared = listed(goal.wrongly_spared(words).map(word => word.caps()), "or")
+  if spared.is_empty() { return "Oh dear. I ate {eaten}, which you wanted to save." }
+  if eaten.is_empty() { return "I couldn't eat {spared}, which you wanted to lose." }
+  "Oh dear. I ate {eaten}, and I couldn't eat {spared}."
 }

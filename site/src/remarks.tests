@@ -18,3 +18,18 @@ test "the worm says why words aren't a sentence" {
   expect remark("STARS LIGHT") == "It stops while I'm still waiting for the verb's object."
   expect remark("STARS LIGHT THE") == "It stops while I'm still waiting for a noun."
 }
+
+test "the worm says why it eats or spares each word" {
+  words = tiles("THE COLD GIANT WAVES CALM SHIPS")
+  expect on_tasting(words, 1) == "COLD is an adjective in every reading. Delicious!"
+  expect on_tasting(words, 2) == "GIANT might be an adjective, but it might be a noun. I daren't."
+  expect on_tasting(tiles("THE STONE LIGHT FALLS"), 2) == "LIGHT is a noun here. Not for me."
+}
+
+test "the worm says what went wrong" {
+  words = tiles("THE COLD FAST LIGHT FALLS")
+  expect after_dinner(words, Goal { to_save: [:fast, :cold], to_lose: [] })
+    == "Oh dear. I ate FAST and COLD, which you wanted to save."
+  expect after_dinner(words, Goal { to_save: [], to_lose: [:cold, :light] })
+    == "I couldn't eat LIGHT, which you wanted to lose."
+}

@@ -78,3 +78,8 @@ pub fn resume(take book: Book, lines: [Line]) -> Progress {
 }
 
 pub fn Progress.stars(self) -> Int { @lines.count(line => line.has_star) }
+
+// How many words the worm has had from this book.
+pub fn Progress.meals(self) -> Int {
+  @lines.sum(line => line.words.size - survivors(line.words).size)
+}

@@ -29,7 +29,7 @@
 .worm { display: block; max-width: none; overflow: visible; }
 .shadow { fill: rgb(90 60 20 / 0.14); }
 .segment, .neck, .face { fill: #86bb4a; stroke: #3a6422; stroke-width: 1.5; }
-.pale, .face { fill: #a9d468; }
+.pale, .throat, .face { fill: #a9d468; }
 .line { fill: none; stroke: #2e2418; stroke-width: 1.7; stroke-linecap: round; }
 .lens { fill: white; stroke: #2e2418; stroke-width: 1.7; }
 .bobble { fill: var(--red); }
@@ -43,13 +43,14 @@
 .head, .neck { transition: translate 0.2s, rotate 0.2s; }
 .doubtful .head { translate: 0 -4px; rotate: -12deg; }
 .sorry .head { translate: 2px 8px; rotate: 10deg; }
-.chewing .head { translate: 0 -20px; animation: lunge 0.3s ease-in-out infinite; }
-.chewing .neck { translate: 2px -10px; }
+.chewing .head { translate: 0 -38px; animation: lunge 0.3s ease-in-out infinite; }
+.chewing .neck { translate: 3px -11px; }
+.chewing .throat { translate: 4px -24px; }
 .chewing .mouth { animation: chew 0.3s ease-in-out infinite; }
 
 @keyframes ripple { 50% { translate: 0 -2.5px; } }
 @keyframes hump { 50% { translate: 0 -8px; } }
-@keyframes lunge { 50% { translate: 0 -27px; } }
+@keyframes lunge { 50% { translate: 0 -47px; } }
 @keyframes chew { 50% { scale: 1.1 0.2; } }
 @keyframes blink { 0%, 94%, 100% { scale: 1 1; } 97% { scale: 1 0.1; } }
 

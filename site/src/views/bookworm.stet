@@ -28,7 +28,8 @@ pub view Figure(mood: Mood, meals: Int) {
         />
       </g>
     }
-    <g class="neck"><circle cx="-9" cy="14" r="13.5"/></g>
+    <circle class="neck" cx="-11" cy="17" r="13.5"/>
+    <circle class="neck throat" cx="-6" cy="9" r="13"/>
     <Head mood={mood}/>
   </svg>
 }

@@ -1,10 +1,13 @@
-.desk { display: flex; flex-direction: column; gap: 14px; }
-
-.sentence {
+.desk {
   container: row / inline-size;
-  width: 100%;
   max-width: max(var(--letters) * 22px, 41rem);
   margin-inline: auto;
+  animation: arrive 0.45s ease-out;
 }
+@keyframes arrive { from { opacity: 0; translate: 24px 0; } }
 
 .canopy { margin: 0; padding: 0; }
+
+.actions { display: flex; flex-wrap: wrap; justify-content: center; gap: 8px; margin: 12px 0 10px; }
+.actions button { min-height: 44px; }
+.actions .primary { min-width: 11.5rem; font-size: 1.05rem; }

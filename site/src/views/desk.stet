@@ -1,22 +1,33 @@
-// One page being played.
+// One page being played: the player arranges the tiles, and then the worm dines.
 import extra/sortable
 import widgets/tabs
+import ../dinner { Phase, stops }
 import ../remarks
 import ../rules/arrangement { Arrangement }
+import ../rules/book { Line }
 import ../rules/grammar { Reading, readings }
 import ../rules/page { Page }
 import ../rules/snag { find_snag }
-import ./bookworm { Bookworm }
-import ./layout { row_letters }
+import ../rules/words { Word }
+import ../rules/worm { eats }
+import ./bookworm { Bookworm, Mood }
+import ./layout { center, row_letters }
 import ./reading_list { ReadingList }
 import ./tiles { Tiles }
 import ./tree { Stump, TreeDrawing }
 
 const resting_x = 30.0
 
-pub view Desk(page: Page) {
+// These match the animations in bookworm.css and tiles.css.
+const crawl_time = 500ms
+const taste_time = 1200ms
+
+// `on.win` comes as soon as a winning dinner begins, so that nothing is lost if it's interrupted.
+pub view Desk(page: Page, meals: Int, on.win: Line, on.turn) {
   var arrangement = Arrangement(page)
+  var phase = Phase.arranging
   var chosen: Reading = []
+  var can_earn_star = true
 
   live board = sortable.board(
     [@arrangement.words],
@@ -35,26 +46,90 @@ pub view Desk(page: Page) {
 
   live found = readings(@words)
   live shown = if @found.has(@chosen) { some(@chosen) } else { @found.first() }
+  live is_won = page.goal.is_met_by(@words)
+  live eaten = @phase.eaten(@words)
 
-  <section class="desk" aria-label="This page">
-    <div class="sentence" style.--letters={row_letters(page.tiles)}>
-      if @shown is some(jobs) {
-        <tabs.Panel id="readings" class="canopy">
-          <TreeDrawing words={@words} jobs={jobs}/>
-        </tabs.Panel>
-      } else if find_snag(@words) is some(snag) {
-        <Stump words={@words} snag={snag}/>
-      }
-      <Tiles board={@board} page={page}/>
-      <Bookworm
-        x={resting_x}
-        mood={if @found.is_empty() { :doubtful } else { :waiting }}
-        meals={0}
-        speech={remarks.before_dinner(@words)}
-      />
-      if @shown is some(jobs) {
-        <ReadingList words={@words} found={@found} shown={jobs} on.select={@chosen = value}/>
-      }
+  task dine {
+    run while @phase is :crawling(_) | :tasting(_)
+
+    for at in stops(@words) {
+      @phase = :crawling(at)
+
+      // If some reading spares this word, that's the one to show.
+      if @found.first_where(jobs => jobs[at] != :adjective) is some(jobs) { @chosen = jobs }
+      await sleep(crawl_time)
+      @phase = :tasting(at)
+      await sleep(taste_time)
+    }
+
+    @phase = :dined
+  }
+
+  fn begin_dinner() {
+    @phase = :crawling(stops(@words)[0])
+    if @is_won {
+      on.win(Line { words: @words, has_star: @can_earn_star })
+    } else {
+      @can_earn_star = false
+    }
+  }
+
+  fn go_on() {
+    match @phase {
+      :arranging => begin_dinner()
+      :crawling(_) | :tasting(_) => @phase = :dined
+      :dined if @is_won => on.turn()
+      :dined => @phase = :arranging
+    }
+  }
+
+  <section class="desk" aria-label="This page" style.--letters={row_letters(page.tiles)}>
+    <Canopy words={@words} shown={@shown}/>
+    <Tiles board={@board} page={page} eaten={@eaten} is_locked={@phase != :arranging}/>
+    <Diner phase={@phase} words={@words} page={page} meals={meals + @eaten.size}/>
+    <div class="actions">
+      <button
+        class="primary"
+        disabled={@found.is_empty() or @board.holding is not none}
+        on.click={go_on()}
+      >
+        {next_step(@phase, @is_won)}
+      </button>
     </div>
+    if @shown is some(jobs) {
+      <ReadingList words={@words} found={@found} shown={jobs} on.select={@chosen = value}/>
+    }
   </section>
+}
+
+table next_step(phase: Phase, is_won: Bool) -> Str {
+  :arranging | _     => "Let the worm dine"
+  :dined     | true  => "Turn the page"
+  :dined     | false => "Put the words back"
+  _          | _     => "Skip to the end"
+}
+
+view Canopy(words: [Word], shown: Reading?) {
+  if shown is some(jobs) {
+    <tabs.Panel id="readings" class="canopy"><TreeDrawing words={words} jobs={jobs}/></tabs.Panel>
+  } else if find_snag(words) is some(snag) {
+    <Stump words={words} snag={snag}/>
+  }
+}
+
+view Diner(phase: Phase, words: [Word], page: Page, meals: Int) {
+  (x, speech) = match phase {
+    :arranging => (resting_x, remarks.before_dinner(words))
+    :crawling(at) | :tasting(at) => (center(words, at), remarks.on_tasting(words, at))
+    :dined => (center(words, words.size - 1), remarks.after_dinner(words, page.goal))
+  }
+
+  mood: Mood = match phase {
+    :arranging => if readings(words).is_empty() { :doubtful } else { :waiting }
+    :crawling(_) => :crawling
+    :tasting(at) => if eats(words, at) { :chewing } else { :doubtful }
+    :dined => if page.goal.is_met_by(words) { :pleased } else { :sorry }
+  }
+
+  <Bookworm x={x} mood={mood} meals={meals} speech={speech}/>
 }

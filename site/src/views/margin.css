@@ -5,6 +5,7 @@ h2 { font-size: 1.7rem; line-height: 1.1; color: var(--leather); }
 .folio {
   margin-top: -8px;
   padding-bottom: 12px;
+  outline: none;
   border-bottom: 3px double var(--rule);
   color: var(--faded-ink);
   font-style: italic;

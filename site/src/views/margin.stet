@@ -6,7 +6,9 @@ pub view Margin(progress: Progress) {
   <aside class="margin">
     <h2>{progress.book.title}</h2>
     if progress.page is some(page) {
-      <p class="folio">"Page {progress.lines.size + 1} of {progress.book.drafts.size}"</p>
+      <p class="folio" id="folio" tabindex="-1">
+        "Page {progress.lines.size + 1} of {progress.book.drafts.size}"
+      </p>
       <p class="note">{progress.book.drafts[progress.lines.size].note}</p>
       <dl class="goal">
         <Wanted label="Save" words={page.goal.to_save} class="to-save"/>

@@ -1,4 +1,4 @@
-h3 { margin: 0 0 4px 4px; font-size: 1.05rem; }
+h3 { margin: 0 0 4px 4px; font: 700 1.05rem var(--font-heading); }
 h3 small { margin-left: 0.4em; color: var(--faded-ink); font-size: 0.95rem; font-style: italic; font-weight: 400; }
 
 .readings :global([role="tablist"]) { display: flex; flex-direction: column; gap: 4px; margin: 0; padding: 0; border: 0; box-shadow: none; overflow: visible; }

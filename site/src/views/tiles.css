@@ -53,6 +53,43 @@
 }
 .jobs span { color: color-mix(in srgb, var(--job) 85%, black); }
 
+/* A tile goes in three bites, each of which is a ring of tooth marks cut out by a mask. */
+.eaten { opacity: 0; animation: eaten 1.05s step-end; }
+@keyframes eaten {
+  0% { opacity: 1; mask-image: none; }
+  14% { --reach: 26px; mask-image: var(--bite); rotate: 2deg; }
+  43% { --reach: 48px; mask-image: var(--bite); rotate: -2deg; }
+  72% { --reach: 68px; mask-image: var(--bite); rotate: 3deg; opacity: 1; }
+}
+.tile {
+  --tooth: transparent calc(var(--reach) * 0.5), black calc(var(--reach) * 0.5 + 1px);
+  --bite:
+    radial-gradient(circle at calc(50% - var(--reach) * 0.7) calc(100% - var(--reach) * 0.15), var(--tooth)),
+    radial-gradient(circle at calc(50% - var(--reach) * 0.3) calc(100% - var(--reach) * 0.55), var(--tooth)),
+    radial-gradient(circle at calc(50% + var(--reach) * 0.3) calc(100% - var(--reach) * 0.55), var(--tooth)),
+    radial-gradient(circle at calc(50% + var(--reach) * 0.7) calc(100% - var(--reach) * 0.15), var(--tooth)),
+    radial-gradient(circle at 50% 100%, var(--tooth));
+  position: relative;
+  mask-composite: intersect;
+}
+
+.remains {
+  position: absolute;
+  inset: 0 calc(var(--letter) * 0.17) 2px;
+  display: grid;
+  place-items: center;
+  border: 1.5px dashed;
+  border-radius: 8px;
+  color: var(--faded-ink);
+  animation: appear 1.2s;
+}
+.missed { color: var(--red); }
+.remains del { font: calc(var(--letter) * 1.1) / 1 var(--font-heading); }
+.remains svg { position: absolute; bottom: 0; width: 100%; overflow: visible; }
+.remains circle { fill: var(--bark); animation: crumble 0.4s calc(0.5s + var(--index) * 0.1s) ease-in backwards; }
+@keyframes appear { 0%, 60% { color: transparent; } }
+@keyframes crumble { from { translate: 0 -30px; opacity: 0; } }
+
 @container row (width < 40rem) {
   .tile { grid-template-rows: 18px 1fr 36px; }
   .mark { font-size: 9px; letter-spacing: 0; }

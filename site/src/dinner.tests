@@ -1,0 +1,18 @@
+import ./rules/model { every_order, tiles }
+import ./rules/worm { survivors }
+
+test "words go one at a time, as the worm reaches them" {
+  words = tiles("GOLD STARS LIGHT THE FAST FALLS")
+  expect stops(words) == [0, 2, 4]
+  expect Phase.crawling(0).eaten(words) == []
+  expect Phase.tasting(0).eaten(words) == [:gold]
+  expect Phase.crawling(4).eaten(words) == [:gold]
+  expect Phase.tasting(4).eaten(words) == [:gold, :fast]
+}
+
+test "the words that are seen to go are just those that don't survive" {
+  for order in every_order(tiles("THE ROSE TURNS GOLD IRON COLD")) {
+    eaten = Phase.dined.eaten(order)
+    expect order.filter(word => not eaten.has(word)) == survivors(order)
+  }
+}

@@ -1,0 +1,68 @@
+import test_tabs { css, open_tab, role, wait }
+import ../playing { arrange, dine_on, sentence, speech, win_with }
+
+with test_tabs
+
+test "the worm goes word by word, and the survivors are carried to the next page" {
+  tab = open_tab("/")
+  arrange(tab, "THE STONE LIGHT FALLS")
+  tab.click("Let the worm dine")
+  expect speech(tab) == "STONE is an adjective. Delicious!" and tab.count(css(".remains")) == 0
+  wait(2s)
+  expect speech(tab) == "LIGHT is a noun here. Not for me."
+  expect tab.texts(css(".remains del")) == ["STONE"]
+  wait(2s)
+  expect speech(tab) == "Just as you ordered! That leaves THE LIGHT FALLS."
+  tab.click("Turn the page")
+  expect sentence(tab) == "THE LIGHT FALLS FAST COLD" and tab.is_visible("Page 2 of 4")
+  expect tab.count(css(".segment")) == 7
+}
+
+test "a spoiled dinner can't turn the page, and the words can be put back" {
+  tab = open_tab("/")
+  dine_on(tab, "THE LIGHT STONE FALLS")
+  expect speech(tab) == "Oh dear. I ate LIGHT, and I couldn't eat STONE."
+  expect tab.texts(css(".remains.missed del")) == ["LIGHT"] and not tab.is_visible("Turn the page")
+  tab.click("Put the words back")
+  expect sentence(tab) == "THE LIGHT STONE FALLS" and tab.count(css(".remains")) == 0
+
+  // The dinner that was skipped doesn't carry on behind the scenes.
+  wait(10s)
+  expect tab.is_visible("Let the worm dine") and tab.is_visible("Page 1 of 4")
+}
+
+test "the worm won't dine on nonsense, or while a tile is in the air" {
+  tab = open_tab("/")
+  tab.press_in("Move STONE", "space")
+  tab.press("left")
+  expect tab.is_disabled("Let the worm dine")
+  tab.press("space")
+  expect tab.is_enabled("Let the worm dine")
+  arrange(tab, "FALLS THE STONE LIGHT")
+  expect tab.is_disabled("Let the worm dine")
+}
+
+test "the tiles can't be moved during dinner" {
+  tab = open_tab("/")
+  expect tab.attribute(css(".tiles"), "inert") is none
+  tab.click("Let the worm dine")
+  expect tab.attribute(css(".tiles"), "inert") is not none
+}
+
+test "each reading can be inspected, and a word that's an adjective in only one is spared" {
+  tab = open_tab("/")
+  win_with(tab, "THE STONE LIGHT FALLS")
+  arrange(tab, "THE COLD LIGHT FALLS FAST")
+  expect tab.texts(role(:tab)) == [
+    "THE det COLD adj LIGHT adj FALLS noun FAST verb",
+    "THE det COLD adj LIGHT noun FALLS verb FAST adv",
+  ]
+  expect tab.name_of(css(".tree"))
+    == "[sentence: [subject: THE COLD LIGHT FALLS] [predicate: FAST]]"
+  tab.click(css("[role=tab]:nth-child(2)"))
+  expect tab.name_of(css(".tree"))
+    == "[sentence: [subject: THE COLD LIGHT] [predicate: FALLS FAST]]"
+  expect tab.texts(css(".bud .long")) == ["determiner", "adjective", "noun", "verb", "adverb"]
+  dine_on(tab, "THE COLD LIGHT FALLS FAST")
+  expect tab.texts(css(".remains del")) == ["COLD"]
+}
