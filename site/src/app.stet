@@ -15,7 +15,7 @@ view Page() {
       <div class="right-leaf">
         if game.progress.page is some(page) {
           <Desk
-            key={game.progress.lines.size}
+            key={game.sitting}
             page={page}
             meals={game.progress.meals()}
             on.win={game.win(value)}

@@ -1,0 +1,26 @@
+// What's kept in the browser. Lines are kept as text, and are played again when a book is opened,
+// so nothing that's saved can put the game in a state that the rules wouldn't reach.
+import json { Json }
+import ./rules/book { Book, Line, Progress, resume }
+import ./rules/words { parse, spell }
+
+pub data SavedLine { sentence: Text, has_star: Bool }
+
+pub data Saved { open_book: Text = "", bookmarks: Map<Text, List<SavedLine>> = Map() }
+
+SavedLine is Json
+Saved is Json
+
+pub fn Saved.progress_in(self, book: Book) -> Progress {
+  kept = @bookmarks.get(book.id) else []
+  resume(book, kept.map(line => Line {
+    words: parse(line.sentence) else [],
+    has_star: line.has_star,
+  }))
+}
+
+pub fn Saved.keep(edit self, progress: Progress) {
+  @open_book = progress.book.id
+  @bookmarks[progress.book.id] =
+    progress.lines.map(line => SavedLine { sentence: spell(line.words), has_star: line.has_star })
+}
