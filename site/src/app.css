@@ -12,6 +12,10 @@ hgroup { display: flex; flex-flow: row wrap; align-items: baseline; gap: 0 18px;
 h1 { margin: 0; color: #f3d98b; font-size: 2rem; }
 hgroup p { margin: 0; color: #c5d3c0; font: italic 1.05rem var(--font-heading); }
 
+nav { display: flex; gap: 6px; }
+nav button { border-color: rgb(243 217 139 / 0.4); background: none; box-shadow: none; color: #f3e6bd; }
+nav button:hover { background: rgb(255 255 255 / 0.1); }
+
 .book {
   display: grid;
   grid-template-columns: 19rem minmax(0, 1fr);
@@ -41,6 +45,7 @@ hgroup p { margin: 0; color: #c5d3c0; font: italic 1.05rem var(--font-heading); 
   header { margin: 0 8px 8px; }
   h1 { font-size: 1.35rem; }
   hgroup p { display: none; }
+  nav span { position: absolute; clip-path: inset(50%); width: 1px; overflow: hidden; }
   .book { display: block; min-height: 0; padding: 4px; }
   .left-leaf { padding: 12px; border-radius: 8px 8px 0 0; background: var(--old-paper); box-shadow: none; }
   .right-leaf { padding: 10px 6px 14px; border-radius: 0 0 8px 8px; background: var(--paper); box-shadow: none; }

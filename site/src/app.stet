@@ -1,14 +1,26 @@
+import icons { Icon }
+import widgets/dialog
+import widgets/toasts
 import ./game
 import ./views/desk { Desk }
+import ./views/ending { Ending }
 import ./views/margin { Margin }
+import ./views/shelf { Shelf }
 
 view Page() {
+  var is_at_shelf = false
+
   <div class="table light">
     <header>
       <hgroup>
         <h1>"The Adjective Eater"</h1>
         <p>"It eats a word only if that's an adjective in every reading."</p>
       </hgroup>
+      <nav>
+        <button on.click={@is_at_shelf = true}>
+          <Icon name={icons.library}/><span>"Books"</span>
+        </button>
+      </nav>
     </header>
     <main class="book">
       <div class="left-leaf"><Margin progress={game.progress}/></div>
@@ -21,8 +33,13 @@ view Page() {
             on.win={game.win(value)}
             on.turn={game.turn_page()}
           />
+        } else {
+          <Ending progress={game.progress}/>
         }
       </div>
     </main>
+    if @is_at_shelf { <Shelf on.close={@is_at_shelf = false}/> }
+    <dialog.ConfirmDialog/>
+    <toasts.ToastList/>
   </div>
 }

@@ -43,3 +43,22 @@ pub fn turn_page() {
   show(@latest)
   Window.focus("folio")
 }
+
+pub fn progress_in(book: Book) -> Progress { @slot.value.progress_in(book) }
+
+pub fn open(book: Book) {
+  if book.id == @progress.book.id { return }
+  show(progress_in(book))
+  save()
+}
+
+pub fn open_next() {
+  at = books.find_where(book => book.id == @progress.book.id) else 0
+  open(books[(at + 1) % books.size])
+  Window.focus("folio")
+}
+
+pub fn start_again() {
+  show(Progress(@progress.book))
+  save()
+}

@@ -26,3 +26,15 @@ pub fn win_with(tab: BrowserTab, text: Str) {
   dine_on(tab, text)
   tab.click("Turn the page")
 }
+
+pub fn open_book(tab: BrowserTab, title: Str) {
+  tab.click("Books")
+  tab.click(css(".cover", showing: title))
+}
+
+pub const first_book: List<Text> = [
+  "THE STONE LIGHT FALLS",
+  "THE COLD LIGHT FALLS FAST",
+  "GOLD STARS LIGHT THE FAST FALLS",
+  "THE LIGHT FALLS NEAR DARK STARS",
+]

@@ -1,4 +1,4 @@
-.margin { display: flex; flex-direction: column; gap: 14px; font-family: var(--font-heading); }
+.margin { display: flex; flex-direction: column; gap: 14px; height: 100%; font-family: var(--font-heading); }
 h2, p, dl, dd { margin: 0; }
 h2 { font-size: 1.7rem; line-height: 1.1; color: var(--leather); }
 
@@ -20,8 +20,12 @@ dd { padding: 2px 7px; border: 1px solid; border-radius: 5px; font-size: 0.85rem
 .to-save dd { border-color: #c08f1c; background: #fdebb0; }
 .to-lose dd { border-color: #8b8f94; background: #e4e4e2; }
 
+.so-far { padding-top: 14px; border-top: 1px solid var(--rule); }
+.small-print { margin-top: auto; color: var(--faded-ink); font-size: 0.9rem; font-style: italic; line-height: 1.3; }
+
 @media (width < 62rem) {
   .margin { gap: 10px; }
+  .so-far, .small-print { display: none; }
   h2 { font-size: 1.3rem; }
   .folio { padding-bottom: 6px; }
   .note { font-size: 1rem; line-height: 1.35; }

@@ -1,0 +1,49 @@
+// The shelf, where the player chooses a book.
+import widgets/dialog
+import ../game
+import ../rules/book { Book }
+import ../rules/library { books }
+
+pub view Shelf(on.close) {
+  <dialog.Dialog class="shelf" aria-label="The shelf" on.close={on.close()}>
+    <header>
+      <h2>"The shelf"</h2>
+      <button class="ghost" on.click={on.close()}>"Close"</button>
+    </header>
+    <div class="covers">
+      for index, book in books key book.id {
+        <Cover
+          book={book}
+          index={index}
+          on.open={
+            game.open(book)
+            on.close()
+          }
+        />
+      }
+    </div>
+  </dialog.Dialog>
+}
+
+view Cover(book: Book, index: Int, on.open) {
+  progress = game.progress_in(book)
+  pages = book.drafts.size
+
+  <button
+    class="plain cover binding-{index}"
+    aria-current={if book.id == game.progress.book.id { "true" }}
+    on.click={on.open()}
+  >
+    <strong>{book.title}</strong>
+    <span class="ornament" aria-hidden="true">"❦"</span>
+    <small>
+      if progress.page is none {
+        "Finished, with {progress.stars()} of {pages} stars"
+      } else if progress.lines.is_empty() {
+        "{pages} pages"
+      } else {
+        "On page {progress.lines.size + 1} of {pages}"
+      }
+    </small>
+  </button>
+}
