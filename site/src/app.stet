@@ -29,6 +29,7 @@ view Page() {
           <Desk
             key={game.sitting}
             page={page}
+            nudge={game.progress.book.drafts[game.progress.lines.size].nudge}
             meals={game.progress.meals()}
             on.win={game.win(value)}
             on.turn={game.turn_page()}

@@ -70,3 +70,9 @@ pub fn after_dinner(words: [Word], goal: Goal) -> Text {
   if eaten.is_empty() { return "I couldn't eat {spared}, which you wanted to lose." }
   "Oh dear. I ate {eaten}, and I couldn't eat {spared}."
 }
+
+pub fn hint(nudge: Str, opening: [Word], is_won: Bool) -> Text {
+  if is_won { return "This arrangement works." }
+  if opening.is_empty() { return "{nudge} (Another hint will move a word.)" }
+  "{nudge} One answer begins {spell(opening)}."
+}

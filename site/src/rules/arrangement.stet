@@ -1,4 +1,5 @@
 // The player's arrangement of a page's tiles.
+import random
 import ./page { Page }
 import ./words { Word }
 
@@ -20,10 +21,30 @@ pub fn Arrangement.move(edit self, word: Word, to: Int) {
   @words = words
 }
 
-// Begins the sentence with the first `count` words of the page's answer.
-pub fn Arrangement.begin_with_answer(edit self, count: Int) {
-  for at in 0..min(count, @page.answer.size) {
-    word = @page.answer[at]
-    @move(word, at)
+// Puts right the first word that differs from the page's answer, and returns how many of the
+// opening words now agree with it.
+pub fn Arrangement.follow_answer(edit self) -> Int {
+  at = @agreement()
+  word = @page.answer.get(at) else return at
+  @move(word, at)
+  @agreement()
+}
+
+fn Arrangement.agreement(self) -> Int {
+  for at, word in @words {
+    if word != @page.answer[at] { return at }
+  }
+
+  @words.size
+}
+
+pub fn Arrangement.shuffle(edit self, seed: Int) {
+  var dice = random.new(seed)
+  before = copy @words
+
+  // A shuffle that changed nothing would look like a broken button, so it's tried again.
+  for _ in 0..10 {
+    for at, word in before { @move(word, dice.below(at + 1)) }
+    if @words != before { return }
   }
 }

@@ -24,10 +24,16 @@ test "a move of a missing word, or to a missing place, does nothing" {
   expect spell(arrangement.words) == "FALLS LIGHT THE STONE"
 }
 
-test "the answer can be given a few words at a time" {
+test "the answer can be given a word at a time" {
   var arrangement = first_page()
-  arrangement.begin_with_answer(2)
-  expect spell(arrangement.words) == "THE STONE FALLS LIGHT"
-  arrangement.begin_with_answer(9)
-  expect spell(arrangement.words) == "THE STONE LIGHT FALLS"
+  expect arrangement.follow_answer() == 1 and spell(arrangement.words) == "THE FALLS LIGHT STONE"
+  expect arrangement.follow_answer() == 2 and spell(arrangement.words) == "THE STONE FALLS LIGHT"
+  expect arrangement.follow_answer() == 4 and spell(arrangement.words) == "THE STONE LIGHT FALLS"
+  expect arrangement.follow_answer() == 4 and spell(arrangement.words) == "THE STONE LIGHT FALLS"
+}
+
+test "a shuffle changes the order" (seed: Int) {
+  var arrangement = first_page()
+  arrangement.shuffle(seed)
+  expect spell(arrangement.words) != "FALLS LIGHT THE STONE"
 }

@@ -1,4 +1,5 @@
 // One page being played: the player arranges the tiles, and then the worm dines.
+import icons { Icon }
 import extra/sortable
 import widgets/tabs
 import ../dinner { Phase, stops }
@@ -23,11 +24,14 @@ const crawl_time = 500ms
 const taste_time = 1200ms
 
 // `on.win` comes as soon as a winning dinner begins, so that nothing is lost if it's interrupted.
-pub view Desk(page: Page, meals: Int, on.win: Line, on.turn) {
+pub view Desk(page: Page, nudge: Str, meals: Int, on.win: Line, on.turn) {
   var arrangement = Arrangement(page)
   var phase = Phase.arranging
   var chosen: Reading = []
   var can_earn_star = true
+
+  // How many words of the answer the last hint gave away. It's none until a hint is asked for.
+  var given: Int? = none
 
   live board = sortable.board(
     [@arrangement.words],
@@ -47,6 +51,7 @@ pub view Desk(page: Page, meals: Int, on.win: Line, on.turn) {
   live found = readings(@words)
   live shown = if @found.has(@chosen) { some(@chosen) } else { @found.first() }
   live is_won = page.goal.is_met_by(@words)
+  live is_busy = @phase != :arranging or @board.holding is not none
   live eaten = @phase.eaten(@words)
 
   task dine {
@@ -74,6 +79,12 @@ pub view Desk(page: Page, meals: Int, on.win: Line, on.turn) {
     }
   }
 
+  // The first hint is the author's nudge, and each one after that puts a word in its place.
+  fn give_hint() {
+    @can_earn_star = false
+    if @given is none or @is_won { @given = 0 } else { @given = @arrangement.follow_answer() }
+  }
+
   fn go_on() {
     match @phase {
       :arranging => begin_dinner()
@@ -88,6 +99,9 @@ pub view Desk(page: Page, meals: Int, on.win: Line, on.turn) {
     <Tiles board={@board} page={page} eaten={@eaten} is_locked={@phase != :arranging}/>
     <Diner phase={@phase} words={@words} page={page} meals={meals + @eaten.size}/>
     <div class="actions">
+      <button disabled={@is_busy} on.click={@arrangement.shuffle(Random.below(1_000_000))}>
+        <Icon name={icons.shuffle}/><span>"Shuffle"</span>
+      </button>
       <button
         class="primary"
         disabled={@found.is_empty() or @board.holding is not none}
@@ -95,7 +109,13 @@ pub view Desk(page: Page, meals: Int, on.win: Line, on.turn) {
       >
         {next_step(@phase, @is_won)}
       </button>
+      <button disabled={@is_busy} on.click={give_hint()}>
+        <Icon name={icons.lightbulb}/><span>"Hint"</span>
+      </button>
     </div>
+    <p class="hint" aria-live="polite">
+      if @given is some(count) { {remarks.hint(nudge, page.answer[..count], @is_won)} }
+    </p>
     if @shown is some(jobs) {
       <ReadingList words={@words} found={@found} shown={jobs} on.select={@chosen = value}/>
     }

@@ -66,3 +66,28 @@ test "each reading can be inspected, and a word that's an adjective in only one 
   dine_on(tab, "THE COLD LIGHT FALLS FAST")
   expect tab.texts(css(".remains del")) == ["COLD"]
 }
+
+test "hints nudge, then move words until the page is solved, and cost the star" {
+  tab = open_tab("/")
+  arrange(tab, "FALLS LIGHT THE STONE")
+  tab.click("Hint")
+  expect tab.has_text(css(".hint"), "An adjective goes just before the noun")
+  expect sentence(tab) == "FALLS LIGHT THE STONE"
+  tab.click("Hint")
+  expect tab.has_text(css(".hint"), "One answer begins THE.")
+  for _ in 0..4 { tab.click("Hint") }
+  expect tab.texts(css(".hint")) == ["This arrangement works."]
+  win_with(tab, "THE STONE LIGHT FALLS")
+  expect tab.name_of(css(".so-far .star")) == "No star" and tab.texts(css(".hint")).join("") == ""
+}
+
+test "a shuffle keeps every tile and the star, and neither it nor a hint can spoil a dinner" {
+  tab = open_tab("/")
+  tab.click("Shuffle")
+  expect sentence(tab) != "THE LIGHT STONE FALLS"
+  expect tab.texts(css(".tile .word")).sorted() == ["FALLS", "LIGHT", "STONE", "THE"]
+  dine_on(tab, "THE STONE LIGHT FALLS")
+  expect tab.is_disabled("Shuffle") and tab.is_disabled("Hint")
+  tab.click("Turn the page")
+  expect tab.name_of(css(".so-far .star")) == "Star"
+}
