@@ -4,11 +4,13 @@ import widgets/toasts
 import ./game
 import ./views/desk { Desk }
 import ./views/ending { Ending }
+import ./views/guide { Guide }
 import ./views/margin { Margin }
 import ./views/shelf { Shelf }
 
 view Page() {
   var is_at_shelf = false
+  var is_reading_guide = false
 
   <div class="table light">
     <header>
@@ -19,6 +21,9 @@ view Page() {
       <nav>
         <button on.click={@is_at_shelf = true}>
           <Icon name={icons.library}/><span>"Books"</span>
+        </button>
+        <button on.click={@is_reading_guide = true}>
+          <Icon name={icons.circle_question_mark}/><span>"Rules"</span>
         </button>
       </nav>
     </header>
@@ -40,6 +45,9 @@ view Page() {
       </div>
     </main>
     if @is_at_shelf { <Shelf on.close={@is_at_shelf = false}/> }
+    if @is_reading_guide {
+      <Guide words={game.progress.page?.tiles else []} on.close={@is_reading_guide = false}/>
+    }
     <dialog.ConfirmDialog/>
     <toasts.ToastList/>
   </div>
