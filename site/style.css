@@ -31,6 +31,9 @@ body {
 .job-adverb { --job: #7a3f93; }
 .job-preposition { --job: #8a5600; }
 
+button.paper { border: 1px solid var(--rule); background: #fffdf5; }
+button.paper:enabled:hover { background: var(--old-paper); }
+
 /* These restyle extra/sortable. A tile draws itself, and its handle covers the whole of it. */
 .sortable.tiles { flex-wrap: nowrap; gap: 0; margin: 0; padding: 0; }
 .sortable.tiles .sortable-row {

@@ -7,7 +7,7 @@ pub table Kind  | label: Str             | short: Str {
   predicate     | "predicate"            | "predicate"
   object        | "object"               | "object"
   prepositional | "prepositional phrase" | "prep. phrase"
-  noun_phrase   | "noun phrase"          | "phrase"
+  noun_phrase   | "noun phrase"          | "n. phrase"
 }
 
 // A word is given by its position in the sentence.

@@ -1,6 +1,6 @@
 .desk {
   container: row / inline-size;
-  max-width: max(var(--letters) * 22px, 41rem);
+  max-width: max(var(--letters) * 22px, 47.5rem);
   margin-inline: auto;
   animation: arrive 0.45s ease-out;
 }
@@ -11,7 +11,6 @@
 .actions { display: flex; flex-wrap: wrap; justify-content: center; gap: 8px; margin: 12px 0 10px; }
 .actions button { min-height: 44px; }
 .actions .primary { min-width: 11.5rem; font-size: 1.05rem; }
-.actions button:not(.primary) { border-color: var(--rule); background: #fffdf5; }
 
 .hint { margin: 0 0 8px; color: var(--faded-ink); font: italic 1.05rem / 1.3 var(--font-heading); text-align: center; }
 .hint:empty { margin: 0; }

@@ -99,7 +99,11 @@ pub view Desk(page: Page, nudge: Str, meals: Int, on.win: Line, on.turn) {
     <Tiles board={@board} page={page} eaten={@eaten} is_locked={@phase != :arranging}/>
     <Diner phase={@phase} words={@words} page={page} meals={meals + @eaten.size}/>
     <div class="actions">
-      <button disabled={@is_busy} on.click={@arrangement.shuffle(Random.below(1_000_000))}>
+      <button
+        class="paper"
+        disabled={@is_busy}
+        on.click={@arrangement.shuffle(Random.below(1_000_000))}
+      >
         <Icon name={icons.shuffle}/><span>"Shuffle"</span>
       </button>
       <button
@@ -109,7 +113,7 @@ pub view Desk(page: Page, nudge: Str, meals: Int, on.win: Line, on.turn) {
       >
         {next_step(@phase, @is_won)}
       </button>
-      <button disabled={@is_busy} on.click={give_hint()}>
+      <button class="paper" disabled={@is_busy} on.click={give_hint()}>
         <Icon name={icons.lightbulb}/><span>"Hint"</span>
       </button>
     </div>

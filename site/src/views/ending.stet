@@ -16,8 +16,8 @@ pub view Ending(progress: Progress) {
     </p>
     <div class="row">
       <button class="primary" on.click={game.open_next()}>"Open the next book"</button>
-      <button on.click={await copy_poem(progress)}>"Copy the poem"</button>
-      <button on.click={await start_again()}>"Start this book again"</button>
+      <button class="paper" on.click={await copy_poem(progress)}>"Copy the poem"</button>
+      <button class="paper" on.click={await start_again()}>"Start this book again"</button>
     </div>
   </section>
 }

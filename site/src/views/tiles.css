@@ -40,15 +40,16 @@
 .precious .mark::before { content: "♥\FE0E\A0" / ""; }
 .unwanted .mark::before { content: "× " / ""; }
 
-.word { font: 700 calc(var(--letter) * 1.42) / 1 var(--font-heading); }
+.word { font: 700 min(var(--letter) * 1.45, 2.25rem) / 1 var(--font-heading); }
 
 .jobs {
   display: flex;
   flex-wrap: wrap;
   justify-content: center;
   align-self: start;
-  gap: 0 0.45em;
-  font-size: clamp(10px, var(--letter) * 0.6, 12px);
+  gap: 0 0.4em;
+  padding-inline: 2px;
+  font-size: clamp(10px, var(--letter) * 0.56, 12px);
   line-height: 1.15;
 }
 .jobs span { color: color-mix(in srgb, var(--job) 85%, black); }
@@ -84,13 +85,14 @@
   animation: appear 1.2s;
 }
 .missed { color: var(--red); }
-.remains del { font: calc(var(--letter) * 1.1) / 1 var(--font-heading); }
+.remains del { font: min(var(--letter) * 1.35, 1.8rem) / 1 var(--font-heading); }
 .remains svg { position: absolute; bottom: 0; width: 100%; overflow: visible; }
 .remains circle { fill: var(--bark); animation: crumble 0.4s calc(0.5s + var(--index) * 0.1s) ease-in backwards; }
 @keyframes appear { 0%, 60% { color: transparent; } }
 @keyframes crumble { from { translate: 0 -30px; opacity: 0; } }
 
-@container row (width < 40rem) {
-  .tile { grid-template-rows: 18px 1fr 36px; }
+@container row (width < 47rem) {
+  .tile { grid-template-rows: 18px 1fr 46px; height: 92px; }
+  .jobs { flex-direction: column; align-items: center; line-height: 1.08; }
   .mark { font-size: 9px; letter-spacing: 0; }
 }

@@ -1,5 +1,5 @@
-import test_tabs { css, open_tab, wait }
-import ../playing { arrange, sentence }
+import test_tabs { css, open_blank_tab, open_tab, wait }
+import ../playing { arrange, open_book, sentence, win_with }
 
 with test_tabs
 
@@ -47,4 +47,25 @@ test "each job hangs over the middle of its tile" {
   for at, tile in tab.bounding_boxes(css(".tile")) {
     expect (buds[at].x + buds[at].width / 2.0 - tile.x - tile.width / 2.0).abs() < 1.0
   }
+}
+
+test "a page of seven tiles fits a phone, and a finger can drag them" {
+  set_time_limit(120s)
+  tab = open_blank_tab()
+  tab.add_touch_screen()
+  tab.resize(360, 800)
+  tab.visit("/")
+  open_book(tab, "The Giant's Doubt")
+  win_with(tab, "THE OLD GIANT WAVES CALM")
+  win_with(tab, "THE COLD GIANT WAVES CALM SHIPS")
+  win_with(tab, "THE CALM GIANT WAVES PAST SHIPS")
+  wait(1s)
+  expect not tab.overflows_horizontally(css("html"))
+  words = tab.bounding_boxes(css(".tile .word"))
+  for at, tile in tab.bounding_boxes(css(".tile")) { expect words[at].width < tile.width }
+  tab.finger_down("Move SALT", 20.0, 40.0)
+  tab.finger_move("Move GIANT", 10.0, 40.0)
+  wait(500ms)
+  tab.finger_up()
+  expect sentence(tab) == "THE SALT GIANT WAVES PAST SHIPS BRAVE"
 }

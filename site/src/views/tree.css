@@ -29,7 +29,7 @@ text { text-anchor: middle; dominant-baseline: central; }
 .query circle { fill: var(--paper); stroke: var(--red); stroke-width: 1.5; stroke-dasharray: 4 3; }
 .query text { font: 700 16px var(--font-sans); fill: var(--red); }
 
-@container row (width < 40rem) {
+@container row (width < 47rem) {
   .long { display: none; }
   .short { display: inline; }
   .bud g { scale: 0.46 0.9; }
