@@ -1,0 +1,100 @@
+// The press prints new books. It deals some tiles, tries every sentence that they make, and asks
+// for the dinner that's hardest to arrange.
+import random { Rng }
+import ./book { Book, Draft }
+import ./grammar { readings }
+import ./page { Goal }
+import ./search { sentences }
+import ./words { Word }
+import ./worm { survivors }
+
+const tiles_on_each_page = [5, 6, 6, 7, 7]
+const most_eaten = 2
+const most_deals = 50
+
+const edible = Word.all.filter(word => word.can_be(:adjective))
+
+// A book begins with one of these, so that there's always a noun or a verb to build on.
+const staples =
+  Word.all.filter(word => word.can_be(:noun) and word.can_be(:verb) and not word.can_be(:adjective))
+
+// The same number always gives the same book.
+pub fn print_edition(number: Int) -> Book {
+  var dice = random.new(number), drafts = List<Draft>(), carried = List<Word>()
+  var unused = edible
+  for size in tiles_on_each_page {
+    draft = deal_page(carried, size, unused, edit dice) else break
+    carried = survivors(draft.answer)
+    unused.retain(word => not draft.fresh.has(word))
+    drafts.push(draft)
+  }
+
+  Book { id: "edition-{number}", title: "Edition No. {number}", drafts }
+}
+
+fn deal_page(carried: [Word], size: Int, unused: [Word], edit dice: Rng) -> Draft? {
+  for _ in 0..most_deals {
+    var fresh: List<Word> = if carried.is_empty() {
+      [:the, staples[dice.below(staples.size)]]
+    } else {
+      []
+    }
+
+    fresh.append(dice.sample(unused, size - carried.size - fresh.size))
+    if hardest_draft(carried, fresh) is some(draft) { return draft }
+  }
+
+  none
+}
+
+// Every word that could be eaten is in the goal, so the same words survive whichever way it's won.
+fn hardest_draft(carried: [Word], fresh: [Word]) -> Draft? {
+  tiles = carried + fresh
+  var answers = Map<List<Word>, List<List<Word>>>()
+  for words in sentences(tiles) {
+    left = survivors(words)
+    answers.get_or_insert(tiles.filter(word => not left.has(word)), []).push(words)
+  }
+
+  fair = answers.keys().filter(eaten => is_fair(goal_for(eaten, tiles), tiles))
+  eaten = try fair.min_by(it => ease(answers[it]))
+  answer = answers[eaten][0]
+  Draft {
+    fresh,
+    goal: goal_for(eaten, tiles),
+    answer,
+    note: note(carried, fresh),
+    nudge: nudge(answer),
+  }
+}
+
+// A page is hardest if it can only be won by an ambiguous sentence, and then if it has few answers.
+fn ease(answers: [List<Word>]) -> (Bool, Int) {
+  (answers.any(words => readings(words).size == 1), answers.size)
+}
+
+fn goal_for(eaten: [Word], tiles: [Word]) -> Goal {
+  Goal {
+    to_save: tiles.filter(word => word.can_be(:adjective) and not eaten.has(word)),
+    to_lose: eaten,
+  }
+}
+
+fn is_fair(goal: Goal, tiles: [Word]) -> Bool {
+  not goal.to_save.is_empty() and 1 <= goal.to_lose.size <= most_eaten and not goal.is_met_by(tiles)
+}
+
+fn note(carried: [Word], fresh: [Word]) -> Text {
+  if carried.is_empty() {
+    return "The ink is still wet. The press can't promise that this will make sense, only that it can be done."
+  }
+
+  "New on this page: {fresh.map(word => word.caps()).join(", ")}."
+}
+
+fn nudge(answer: [Word]) -> Text {
+  found = readings(answer)
+  verb = answer[found[0].find(:verb) else panic("a reading has a verb")].caps()
+  if found.size == 1 { return "Try {verb} as the verb." }
+  "Look for a sentence with {found.size} readings. In one of them, {verb} is the verb."
+}
