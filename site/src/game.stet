@@ -2,11 +2,15 @@
 import storage
 import ./rules/book { Book, Line, Progress }
 import ./rules/library { books }
-import ./saved { Saved }
+import ./rules/press { print_edition }
+import ./saved { Edition, Saved }
 
 live slot = storage.slot("adjective-eater", Saved {}, on.outside_change: catch_up())
 
-pub var progress = @slot.value.progress_in(last_opened(@slot.value))
+live edition_number = @slot.value.edition
+pub live edition = print_edition(@edition_number)
+
+pub var progress = @slot.value.progress_in(last_opened())
 
 // This is a page ahead of `progress` from when the page is won until it's turned.
 var latest = @progress
@@ -14,8 +18,10 @@ var latest = @progress
 // Counts the pages that have been laid out, so that each one gets a fresh desk.
 pub var sitting = 0
 
-fn last_opened(kept: Saved) -> Book {
-  books.first_where(book => book.id == kept.open_book) else books[0]
+fn last_opened() -> Book {
+  id = @slot.value.open_book
+  if id.starts_with("edition") { return @edition }
+  books.first_where(book => book.id == id) else books[0]
 }
 
 fn show(take next: Progress) {
@@ -52,9 +58,18 @@ pub fn open(book: Book) {
   save()
 }
 
+// After the last of the library's books comes the press's, and after that the press prints another.
 pub fn open_next() {
-  at = books.find_where(book => book.id == @progress.book.id) else 0
-  open(books[(at + 1) % books.size])
+  if books.find_where(book => book.id == @progress.book.id) is some(at) {
+    open(books.get(at + 1) else @edition)
+  } else {
+    if @progress.book.id == @edition.id {
+      @slot.change(it => it.edition = Edition.of(it.edition + 1) else 1)
+    }
+
+    open(@edition)
+  }
+
   Window.focus("folio")
 }
 

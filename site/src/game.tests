@@ -1,5 +1,6 @@
 import test_tabs { open_tab }
-import ./playing { arrange, dine_on, sentence, win_with }
+import ./playing { arrange, dine_on, open_book, sentence, win_with }
+import ./rules/words { spell }
 
 with test_tabs
 
@@ -39,4 +40,15 @@ test "a save that can't be read starts the first book" {
     tab.reload()
     expect tab.is_visible("Page 1 of 4") and sentence(tab) == "THE LIGHT STONE FALLS"
   }
+}
+
+test "the press's edition can be finished, and then it prints the next" {
+  set_time_limit(120s)
+  tab = open_tab("/")
+  open_book(tab, "Edition No. 1")
+  for draft in print_edition(1).drafts { win_with(tab, spell(draft.answer)) }
+  tab.click("Open the next book")
+  tab.reload()
+  expect tab.is_visible("Edition No. 2") and tab.is_visible("Page 1 of 5")
+  expect sentence(tab) == spell(print_edition(2).drafts[0].fresh)
 }

@@ -6,7 +6,14 @@ import ./rules/words { parse, spell }
 
 pub data SavedLine { sentence: Text, has_star: Bool }
 
-pub data Saved { open_book: Text = "", bookmarks: Map<Text, List<SavedLine>> = Map() }
+pub type Edition = Int where 1 <= it <= 1_000_000
+
+// `edition` is the number of the press's book that's on the shelf.
+pub data Saved {
+  open_book: Text = "",
+  edition: Edition = 1,
+  bookmarks: Map<Text, List<SavedLine>> = Map(),
+}
 
 SavedLine is Json
 Saved is Json

@@ -36,30 +36,30 @@ fn verb(form: Form, pattern: Pattern) -> Verb? { Verb { form, pattern } }
 pub table Word | noun: Noun? | verb: Verb?              | other_jobs: List<Job> {
   the          | none        | none                     | [:determiner]
   my           | none        | none                     | [:determiner]
-  bears | :many | verb(:singular, :object) | []
+  bears        | :many       | verb(:singular, :object) | []
   blind        | :the_many   | verb(:plural, :object)   | [:adjective]
   boats        | :many       | none                     | []
   brave        | :the_many   | verb(:plural, :object)   | [:adjective]
   calm         | :stuff      | verb(:plural, :either)   | [:adjective]
-  clear | none | verb(:plural, :either) | [:adjective]
+  clear        | none        | verb(:plural, :either)   | [:adjective]
   cold         | :stuff      | none                     | [:adjective]
   dark         | :one        | none                     | [:adjective]
   deep         | :one        | none                     | [:adjective, :adverb]
-  dreams | :many | verb(:singular, :either) | []
+  dreams       | :many       | verb(:singular, :either) | []
   dry          | none        | verb(:plural, :either)   | [:adjective]
   empty        | none        | verb(:plural, :either)   | [:adjective]
   falls        | :the_many   | verb(:singular, :alone)  | []
   fast         | :one        | verb(:plural, :alone)    | [:adjective, :adverb]
   felt         | :stuff      | verb(:past, :link)       | [:adjective]
-  flies | :many | verb(:singular, :either) | []
-  free | none | verb(:plural, :object) | [:adjective, :adverb]
+  flies        | :many       | verb(:singular, :either) | []
+  free         | none        | verb(:plural, :object)   | [:adjective, :adverb]
   giant        | :one        | none                     | [:adjective]
-  glass | :stuff | none | [:adjective]
+  glass        | :stuff      | none                     | [:adjective]
   gold         | :stuff      | none                     | [:adjective]
-  grave | :one | none | [:adjective]
-  green | :stuff | none | [:adjective]
-  guards | :many | verb(:singular, :object) | []
-  hollow | :one | verb(:plural, :object) | [:adjective]
+  grave        | :one        | none                     | [:adjective]
+  green        | :stuff      | none                     | [:adjective]
+  guards       | :many       | verb(:singular, :object) | []
+  hollow       | :one        | verb(:plural, :object)   | [:adjective]
   iron         | :stuff      | verb(:plural, :object)   | [:adjective]
   leaves       | :many       | verb(:singular, :either) | []
   left         | none        | verb(:past, :either)     | [:adjective, :adverb]
@@ -71,23 +71,23 @@ pub table Word | noun: Noun? | verb: Verb?              | other_jobs: List<Job> 
   open         | none        | verb(:plural, :either)   | [:adjective]
   paper        | :stuff      | verb(:plural, :object)   | [:adjective]
   past         | :one        | none                     | [:adjective, :adverb, :preposition]
-  quiet | :stuff | verb(:plural, :object) | [:adjective]
-  rings | :many | verb(:singular, :either) | []
-  rocks | :many | verb(:singular, :either) | []
+  quiet        | :stuff      | verb(:plural, :object)   | [:adjective]
+  rings        | :many       | verb(:singular, :either) | []
+  rocks        | :many       | verb(:singular, :either) | []
   rose         | :one        | verb(:past, :alone)      | [:adjective]
   round        | none        | verb(:plural, :object)   | [:adjective, :preposition]
-  sails | :many | verb(:singular, :either) | []
+  sails        | :many       | verb(:singular, :either) | []
   salt         | :stuff      | verb(:plural, :object)   | [:adjective]
   secret       | :one        | none                     | [:adjective]
   ships        | :many       | verb(:singular, :object) | []
-  silver | :stuff | none | [:adjective]
-  slow | none | verb(:plural, :either) | [:adjective, :adverb]
+  silver       | :stuff      | none                     | [:adjective]
+  slow         | none        | verb(:plural, :either)   | [:adjective, :adverb]
   stars        | :many       | none                     | []
-  still | none | verb(:plural, :object) | [:adjective, :adverb]
+  still        | none        | verb(:plural, :object)   | [:adjective, :adverb]
   stone        | :stuff      | verb(:plural, :object)   | [:adjective]
-  tame | none | verb(:plural, :object) | [:adjective]
+  tame         | none        | verb(:plural, :object)   | [:adjective]
   turns        | :many       | verb(:singular, :free)   | []
-  warm | none | verb(:plural, :either) | [:adjective]
+  warm         | none        | verb(:plural, :either)   | [:adjective]
   waves        | :many       | verb(:singular, :either) | []
   wild         | :one        | none                     | [:adjective]
 }

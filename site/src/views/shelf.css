@@ -39,3 +39,4 @@ h2 { margin: 0; color: var(--leather); font: 700 1.6rem var(--font-heading); }
 strong { font: 700 1.25rem / 1.15 var(--font-heading); }
 .ornament { font-size: 1.5rem; }
 small { color: inherit; font-size: 0.8rem; line-height: 1.25; }
+p { margin: 18px 0 0; color: var(--faded-ink); font: italic 1rem var(--font-heading); }

@@ -11,7 +11,7 @@ pub view Shelf(on.close) {
       <button class="ghost" on.click={on.close()}>"Close"</button>
     </header>
     <div class="covers">
-      for index, book in books key book.id {
+      for index, book in books + [game.edition] key book.id {
         <Cover
           book={book}
           index={index}
@@ -22,6 +22,7 @@ pub view Shelf(on.close) {
         />
       }
     </div>
+    <p>"The last book is fresh from the press, which prints another whenever you finish one."</p>
   </dialog.Dialog>
 }
 
