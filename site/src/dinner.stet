@@ -6,13 +6,33 @@ import ./rules/worm { eats }
 pub type Phase = arranging | crawling(Int) | tasting(Int) | dined
 
 // The worm visits each word that could be an adjective, from left to right.
-pub fn stops(words: [Word]) -> List<Int> {
+fn stops(words: [Word]) -> List<Int> {
   var found = List<Int>()
   for at, word in words {
     if word.can_be(:adjective) { found.push(at) }
   }
 
   found
+}
+
+pub fn Phase.next(self, words: [Word]) -> Phase {
+  passed = match self {
+    :arranging => -1
+    :crawling(at) => return :tasting(at)
+    :tasting(at) => at
+    :dined => return :dined
+  }
+
+  if stops(words).first_where(at => at > passed) is some(at) { :crawling(at) } else { :dined }
+}
+
+// How long a phase lasts, unless it waits for the player. The style sheets' animations match these.
+pub fn Phase.pause(self) -> Duration? {
+  match self {
+    :crawling(_) => 500ms
+    :tasting(_) => 1200ms
+    :arranging | :dined => none
+  }
 }
 
 // The words that the worm has bitten into so far.

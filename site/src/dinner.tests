@@ -16,3 +16,10 @@ test "the words that are seen to go are just those that don't survive" {
     expect order.filter(word => not eaten.has(word)) == survivors(order)
   }
 }
+
+test "the worm crawls to each stop, tastes it, and is done" {
+  words = tiles("THE STONE LIGHT FALLS")
+  var phases: List<Phase> = [:arranging]
+  for at in 0..5 { phases.push(phases[at].next(words)) }
+  expect phases == [:arranging, :crawling(1), :tasting(1), :crawling(2), :tasting(2), :dined]
+}

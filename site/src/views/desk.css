@@ -6,8 +6,6 @@
 }
 @keyframes arrive { from { opacity: 0; translate: 24px 0; } }
 
-.canopy { margin: 0; padding: 0; }
-
 .actions { display: flex; flex-wrap: wrap; justify-content: center; gap: 8px; margin: 12px 0 10px; }
 .actions button { min-height: 44px; }
 .actions .primary { min-width: 11.5rem; font-size: 1.05rem; }

@@ -1,27 +1,17 @@
 // One page being played: the player arranges the tiles, and then the worm dines.
 import icons { Icon }
 import extra/sortable
-import widgets/tabs
-import ../dinner { Phase, stops }
+import ../dinner { Phase }
 import ../remarks
 import ../rules/arrangement { Arrangement }
 import ../rules/book { Line }
 import ../rules/grammar { Reading, readings }
 import ../rules/page { Page }
-import ../rules/snag { find_snag }
-import ../rules/words { Word }
-import ../rules/worm { eats }
-import ./bookworm { Bookworm, Mood }
-import ./layout { center, row_letters }
+import ./diner { Diner }
+import ./layout { row_letters }
 import ./reading_list { ReadingList }
 import ./tiles { Tiles }
-import ./tree { Stump, TreeDrawing }
-
-const resting_x = 30.0
-
-// These match the animations in bookworm.css and tiles.css.
-const crawl_time = 500ms
-const taste_time = 1200ms
+import ./tree { Canopy }
 
 // `on.win` comes as soon as a winning dinner begins, so that nothing is lost if it's interrupted.
 pub view Desk(page: Page, nudge: Str, meals: Int, on.win: Line, on.turn) {
@@ -54,24 +44,24 @@ pub view Desk(page: Page, nudge: Str, meals: Int, on.win: Line, on.turn) {
   live is_busy = @phase != :arranging or @board.holding is not none
   live eaten = @phase.eaten(@words)
 
-  task dine {
-    run while @phase is :crawling(_) | :tasting(_)
+  task keep_dining {
+    restart on @phase
 
-    for at in stops(@words) {
-      @phase = :crawling(at)
+    pause = @phase.pause() else return
+    await sleep(pause)
+    enter(@phase.next(@words))
+  }
 
-      // If some reading spares this word, that's the one to show.
-      if @found.first_where(jobs => jobs[at] != :adjective) is some(jobs) { @chosen = jobs }
-      await sleep(crawl_time)
-      @phase = :tasting(at)
-      await sleep(taste_time)
-    }
+  fn enter(next: Phase) {
+    @phase = next
 
-    @phase = :dined
+    // If some reading spares the word that the worm is going to, that's the one to show.
+    :crawling(at) = next else return
+    if @found.first_where(jobs => jobs[at] != :adjective) is some(jobs) { @chosen = jobs }
   }
 
   fn begin_dinner() {
-    @phase = :crawling(stops(@words)[0])
+    enter(@phase.next(@words))
     if @is_won {
       on.win(Line { words: @words, has_star: @can_earn_star })
     } else {
@@ -88,9 +78,9 @@ pub view Desk(page: Page, nudge: Str, meals: Int, on.win: Line, on.turn) {
   fn go_on() {
     match @phase {
       :arranging => begin_dinner()
-      :crawling(_) | :tasting(_) => @phase = :dined
+      :crawling(_) | :tasting(_) => enter(:dined)
       :dined if @is_won => on.turn()
-      :dined => @phase = :arranging
+      :dined => enter(:arranging)
     }
   }
 
@@ -131,29 +121,4 @@ table next_step(phase: Phase, is_won: Bool) -> Str {
   :dined     | true  => "Turn the page"
   :dined     | false => "Put the words back"
   _          | _     => "Skip to the end"
-}
-
-view Canopy(words: [Word], shown: Reading?) {
-  if shown is some(jobs) {
-    <tabs.Panel id="readings" class="canopy"><TreeDrawing words={words} jobs={jobs}/></tabs.Panel>
-  } else if find_snag(words) is some(snag) {
-    <Stump words={words} snag={snag}/>
-  }
-}
-
-view Diner(phase: Phase, words: [Word], page: Page, meals: Int) {
-  (x, speech) = match phase {
-    :arranging => (resting_x, remarks.before_dinner(words))
-    :crawling(at) | :tasting(at) => (center(words, at), remarks.on_tasting(words, at))
-    :dined => (center(words, words.size - 1), remarks.after_dinner(words, page.goal))
-  }
-
-  mood: Mood = match phase {
-    :arranging => if readings(words).is_empty() { :doubtful } else { :waiting }
-    :crawling(_) => :crawling
-    :tasting(at) => if eats(words, at) { :chewing } else { :doubtful }
-    :dined => if page.goal.is_met_by(words) { :pleased } else { :sorry }
-  }
-
-  <Bookworm x={x} mood={mood} meals={meals} speech={speech}/>
 }

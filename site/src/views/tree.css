@@ -1,3 +1,4 @@
+.canopy { margin: 0; padding: 0; }
 svg { display: block; overflow: visible; }
 text { text-anchor: middle; dominant-baseline: central; }
 .short { display: none; }

@@ -1,10 +1,20 @@
 // The drawing of a reading's structure, which hangs over the tiles.
-import ../rules/snag { Snag }
+import widgets/tabs
+import ../rules/grammar { Reading }
+import ../rules/snag { Snag, find_snag }
 import ../rules/structure { structure }
 import ../rules/words { Job, Word }
 import ./layout { center, draw, leaf_y, tree_height }
 
-pub view TreeDrawing(words: [Word], jobs: [Job]) {
+pub view Canopy(words: [Word], shown: Reading?) {
+  if shown is some(jobs) {
+    <tabs.Panel id="readings" class="canopy"><TreeDrawing words={words} jobs={jobs}/></tabs.Panel>
+  } else if find_snag(words) is some(snag) {
+    <Stump words={words} snag={snag}/>
+  }
+}
+
+view TreeDrawing(words: [Word], jobs: [Job]) {
   tree = structure(jobs)
   drawing = draw(tree, words)
 
@@ -36,7 +46,7 @@ pub view TreeDrawing(words: [Word], jobs: [Job]) {
 }
 
 // Words that aren't a sentence grow no tree. This shows how far the grammar got.
-pub view Stump(words: [Word], snag: Snag) {
+view Stump(words: [Word], snag: Snag) {
   stuck_at = min(snag.read.size, words.size - 1)
 
   <svg class="stump" width="100%" height={tree_height} aria-hidden="true">
