@@ -2,6 +2,7 @@ import icons { Icon }
 import widgets/dialog
 import widgets/toasts
 import ./game
+import ./sound
 import ./views/desk { Desk }
 import ./views/ending { Ending }
 import ./views/guide { Guide }
@@ -24,6 +25,10 @@ view Page() {
         </button>
         <button on.click={@is_reading_guide = true}>
           <Icon name={icons.circle_question_mark}/><span>"Rules"</span>
+        </button>
+        <button aria-pressed={sound.is_on} on.click={sound.toggle()}>
+          <Icon name={if sound.is_on { icons.volume_2 } else { icons.volume_x }}/>
+          <span>"Sound"</span>
         </button>
       </nav>
     </header>

@@ -46,3 +46,14 @@ pub fn Phase.eaten(self, words: [Word]) -> List<Word> {
 
   stops(words).filter(at => at < reached and eats(words, at)).map(at => words[at])
 }
+
+pub type Cue = munch | sniff | cheer | sigh
+
+// The sound that a phase begins with.
+pub fn Phase.cue(self, words: [Word], is_won: Bool) -> Cue? {
+  match self {
+    :tasting(at) => if eats(words, at) { :munch } else { :sniff }
+    :dined => if is_won { :cheer } else { :sigh }
+    :arranging | :crawling(_) => none
+  }
+}

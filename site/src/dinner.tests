@@ -23,3 +23,9 @@ test "the worm crawls to each stop, tastes it, and is done" {
   for at in 0..5 { phases.push(phases[at].next(words)) }
   expect phases == [:arranging, :crawling(1), :tasting(1), :crawling(2), :tasting(2), :dined]
 }
+
+test "the worm munches only what it eats" {
+  words = tiles("THE STONE LIGHT FALLS")
+  expect Phase.tasting(1).cue(words, true) == :munch and Phase.tasting(2).cue(words, true) == :sniff
+  expect Phase.dined.cue(words, true) == :cheer and Phase.dined.cue(words, false) == :sigh
+}

@@ -7,6 +7,7 @@ import ../rules/arrangement { Arrangement }
 import ../rules/book { Line }
 import ../rules/grammar { Reading, readings }
 import ../rules/page { Page }
+import ../sound
 import ./diner { Diner }
 import ./layout { row_letters }
 import ./reading_list { ReadingList }
@@ -54,6 +55,7 @@ pub view Desk(page: Page, nudge: Str, meals: Int, on.win: Line, on.turn) {
 
   fn enter(next: Phase) {
     @phase = next
+    if next.cue(@words, @is_won) is some(cue) { sound.play(cue) }
 
     // If some reading spares the word that the worm is going to, that's the one to show.
     :crawling(at) = next else return
