@@ -7,7 +7,17 @@ pub type Arrangement { pub readonly page: Page, pub readonly words: List<Word> }
   // Every tile is used exactly once, whatever the player does.
   claim is_permutation(@words, @page.tiles)
 
-pub fn Arrangement.new(take page: Page) -> Arrangement { Arrangement { words: page.tiles, page } }
+// The survivors arrive in the order that the player left them, which may happen to solve this page.
+// If so, the tiles are turned round until it doesn't.
+pub fn Arrangement.new(page: Page) -> Arrangement {
+  var arrangement = Arrangement { page, words: page.tiles }
+  for word in reverse page.tiles {
+    if not page.goal.is_met_by(arrangement.words) { break }
+    arrangement.move(word, 0)
+  }
+
+  arrangement
+}
 
 // Puts a word at a position, and keeps the others in order. Does nothing if either doesn't exist.
 pub fn Arrangement.move(edit self, word: Word, to: Int) {

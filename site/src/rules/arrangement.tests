@@ -37,3 +37,9 @@ test "a shuffle changes the order" (seed: Int) {
   arrangement.shuffle(seed)
   expect spell(arrangement.words) != "FALLS LIGHT THE STONE"
 }
+
+test "a page doesn't begin solved, even if its tiles arrive that way" {
+  answer = tiles("THE GIANT WAVES CALM COLD SHIPS")
+  page = Page.of(answer, Goal { to_save: [:giant, :calm], to_lose: [:cold] }, answer)
+  expect spell(Arrangement(page else panic("no answer")).words) == "SHIPS THE GIANT WAVES CALM COLD"
+}
