@@ -52,3 +52,13 @@ test "the press's edition can be finished, and then it prints the next" {
   expect tab.is_visible("Edition No. 2") and tab.is_visible("Page 1 of 5")
   expect sentence(tab) == spell(print_edition(2).drafts[0].fresh)
 }
+
+test "the game goes on when the browser can't save it" {
+  tab = open_tab("/")
+  tab.set_storage_full(true)
+  win_with(tab, "THE STONE LIGHT FALLS")
+  expect tab.is_visible("Page 2 of 4")
+  open_book(tab, "The Garden Path")
+  open_book(tab, "Keep the Light")
+  expect tab.is_visible("Page 2 of 4")
+}

@@ -77,9 +77,10 @@ pub view Desk(page: Page, nudge: Str, meals: Int, on.win: Line, on.turn) {
     if @given is none or @is_won { @given = 0 } else { @given = @arrangement.follow_answer() }
   }
 
-  fn go_on() {
+  fn go_on(is_repeat: Bool) {
     match @phase {
-      :arranging => begin_dinner()
+      // A double click on "Turn the page" mustn't go on to spoil the next page's dinner.
+      :arranging => if not is_repeat { begin_dinner() }
       :crawling(_) | :tasting(_) => enter(:dined)
       :dined if @is_won => on.turn()
       :dined => enter(:arranging)
@@ -101,7 +102,7 @@ pub view Desk(page: Page, nudge: Str, meals: Int, on.win: Line, on.turn) {
       <button
         class="primary"
         disabled={@found.is_empty() or @board.holding is not none}
-        on.click={go_on()}
+        on.click={go_on(event.click_count > 1)}
       >
         {next_step(@phase, @is_won)}
       </button>
@@ -110,7 +111,11 @@ pub view Desk(page: Page, nudge: Str, meals: Int, on.win: Line, on.turn) {
       </button>
     </div>
     <p class="hint" aria-live="polite">
-      if @given is some(count) { {remarks.hint(nudge, page.answer[..count], @is_won)} }
+      if @board.planned is some(move) and not @board.is_pressed {
+        "Choose a place for {move.id.caps()}, or choose it again to put it down."
+      } else if @given is some(count) {
+        {remarks.hint(nudge, page.answer[..count], @is_won)}
+      }
     </p>
     if @shown is some(jobs) {
       <ReadingList words={@words} found={@found} shown={jobs} on.select={@chosen = value}/>

@@ -91,3 +91,21 @@ test "a shuffle keeps every tile and the star, and neither it nor a hint can spo
   tab.click("Turn the page")
   expect tab.name_of(css(".so-far .star")) == "Star"
 }
+
+test "a double click on one step doesn't begin another dinner" {
+  tab = open_tab("/")
+  dine_on(tab, "THE LIGHT STONE FALLS")
+  tab.double_click("Put the words back")
+  expect tab.is_visible("Let the worm dine")
+  dine_on(tab, "THE STONE LIGHT FALLS")
+  tab.double_click("Turn the page")
+  expect tab.is_visible("Page 2 of 4") and tab.is_visible("Let the worm dine")
+}
+
+test "a tile that's been tapped says how to put it down" {
+  tab = open_tab("/")
+  tab.click("Move LIGHT")
+  expect tab.texts(css(".hint")) == ["Choose a place for LIGHT, or choose it again to put it down."]
+  tab.click("Move LIGHT")
+  expect sentence(tab) == "THE LIGHT STONE FALLS" and tab.is_enabled("Let the worm dine")
+}
