@@ -12,8 +12,8 @@ const keep_the_light = Book {
       fresh: [:the, :light, :stone, :falls],
       goal: Goal { to_save: [:light], to_lose: [:stone] },
       answer: [:the, :stone, :light, :falls],
-      note: "A worm lives in this book, and it eats nothing but adjectives. As things stand, "
-        + "it will eat LIGHT. Drag the tiles until STONE is the adjective instead.",
+      note: "A worm lives in this book, and it eats nothing but adjectives. It would eat LIGHT "
+        + "from THE LIGHT STONE FALLS. Drag the tiles until STONE is the adjective instead.",
       nudge: "An adjective goes just before the noun that it describes.",
     },
     Draft {

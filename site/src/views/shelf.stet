@@ -22,7 +22,7 @@ pub view Shelf(on.close) {
         />
       }
     </div>
-    <p>"The last book is fresh from the press, which prints another whenever you finish one."</p>
+    <p>"The last book is fresh from the press. When you reach its end, the next is a new one."</p>
   </dialog.Dialog>
 }
 

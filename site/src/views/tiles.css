@@ -7,6 +7,7 @@
 
 .tile {
   --edge: #bfae86;
+  position: relative;
   display: grid;
   grid-template-rows: 20px 1fr 22px;
   place-items: center;
@@ -55,23 +56,23 @@
 .jobs span { color: color-mix(in srgb, var(--job) 85%, black); }
 
 /* A tile goes in three bites, each of which is a ring of tooth marks cut out by a mask. */
-.eaten { opacity: 0; animation: eaten 1.05s step-end; }
-@keyframes eaten {
-  0% { opacity: 1; mask-image: none; }
-  14% { --reach: 26px; mask-image: var(--bite); rotate: 2deg; }
-  43% { --reach: 48px; mask-image: var(--bite); rotate: -2deg; }
-  72% { --reach: 68px; mask-image: var(--bite); rotate: 3deg; opacity: 1; }
-}
-.tile {
+.eaten {
+  --reach: 0px;
   --tooth: transparent calc(var(--reach) * 0.5), black calc(var(--reach) * 0.5 + 1px);
-  --bite:
-    radial-gradient(circle at calc(50% - var(--reach) * 0.7) calc(100% - var(--reach) * 0.15), var(--tooth)),
-    radial-gradient(circle at calc(50% - var(--reach) * 0.3) calc(100% - var(--reach) * 0.55), var(--tooth)),
-    radial-gradient(circle at calc(50% + var(--reach) * 0.3) calc(100% - var(--reach) * 0.55), var(--tooth)),
-    radial-gradient(circle at calc(50% + var(--reach) * 0.7) calc(100% - var(--reach) * 0.15), var(--tooth)),
-    radial-gradient(circle at 50% 100%, var(--tooth));
-  position: relative;
+  mask-image:
+    radial-gradient(circle at calc(50% - var(--reach) * 0.7) calc(100% - var(--reach) * 0.1), var(--tooth)),
+    radial-gradient(circle at calc(50% - var(--reach) * 0.3) calc(100% - var(--reach) * 0.4), var(--tooth)),
+    radial-gradient(circle at calc(50% + var(--reach) * 0.3) calc(100% - var(--reach) * 0.4), var(--tooth)),
+    radial-gradient(circle at calc(50% + var(--reach) * 0.7) calc(100% - var(--reach) * 0.1), var(--tooth));
   mask-composite: intersect;
+  opacity: 0;
+  animation: eaten 1.05s step-end;
+}
+@keyframes eaten {
+  0% { opacity: 1; }
+  14% { --reach: 36px; rotate: 2deg; }
+  43% { --reach: 60px; rotate: -2deg; }
+  72% { --reach: 86px; rotate: 3deg; opacity: 1; }
 }
 
 .remains {
