@@ -10,6 +10,8 @@ pub type Arrangement { pub readonly page: Page, pub readonly words: List<Word> }
 // The survivors arrive in the order that the player left them, which may happen to solve this page.
 // If so, the tiles are turned round until it doesn't.
 pub fn Arrangement.new(page: Page) -> Arrangement {
+  claim result.page == page
+
   var arrangement = Arrangement { page, words: page.tiles }
   for word in reverse page.tiles {
     if not page.goal.is_met_by(arrangement.words) { break }

@@ -106,6 +106,7 @@ pub spec fn is_reading(words: [Word], jobs: [Job]) -> Bool { reads_from(start, w
 // Finds every valid reading and nothing else. There are none if the words aren't a sentence.
 pub fn readings(words: [Word]) -> List<Reading> {
   claim every jobs: Reading { result.has(jobs) == is_reading(words, jobs) }
+  claim result.is_empty() == not (any jobs: Reading { is_reading(words, jobs) })
 
   readings_from(start, words)
 }

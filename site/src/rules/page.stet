@@ -12,6 +12,8 @@ pub fn Goal.wrongly_eaten(self, words: [Word]) -> List<Word> {
     result.has(word) == (@to_save.has(word) and not survives(words, word))
   }
 
+  claim result.is_empty() == (every word in @to_save { survives(words, word) })
+
   left = survivors(words)
   @to_save.filter(word => not left.has(word))
 }
@@ -21,6 +23,8 @@ pub fn Goal.wrongly_spared(self, words: [Word]) -> List<Word> {
   claim every word: Word {
     result.has(word) == (@to_lose.has(word) and survives(words, word))
   }
+
+  claim result.is_empty() == (every word in @to_lose { not survives(words, word) })
 
   left = survivors(words)
   @to_lose.filter(word => left.has(word))
@@ -49,6 +53,11 @@ pub type Page {
 // Returns none unless `answer` really does solve the page.
 pub fn Page.of(tiles: [Word], goal: Goal, answer: [Word]) -> Page? {
   claim if result is some(page) { page.tiles == tiles and page.goal == goal }
+  claim (result is not none)
+    == (not goal.to_save.is_empty()
+      and not goal.to_lose.is_empty()
+      and is_permutation(answer, tiles)
+      and goal.is_met_by(answer))
 
   if goal.to_save.is_empty() or goal.to_lose.is_empty() { return none }
   if not uses_each_once(answer, tiles) or not goal.is_met_by(answer) { return none }
