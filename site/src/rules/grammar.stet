@@ -103,16 +103,21 @@ pub spec fn reads_from(stage: Stage, words: [Word], jobs: [Job]) -> Bool {
 
 pub spec fn is_reading(words: [Word], jobs: [Job]) -> Bool { reads_from(start, words, jobs) }
 
-// Finds every valid reading and nothing else. There are none if the words aren't a sentence.
+// Finds every valid reading, once each, and nothing else. There are none if the words aren't a
+// sentence.
 pub fn readings(words: [Word]) -> List<Reading> {
   claim every jobs: Reading { result.has(jobs) == is_reading(words, jobs) }
   claim result.is_empty() == not (any jobs: Reading { is_reading(words, jobs) })
+
+  // The player is told how many there are.
+  claim result.all_distinct(jobs => jobs)
 
   readings_from(start, words)
 }
 
 fn readings_from(stage: Stage, words: [Word]) -> List<Reading> {
   claim every jobs: Reading { result.has(jobs) == reads_from(stage, words, jobs) }
+  claim result.all_distinct(jobs => jobs)
 
   var found = List<Reading>()
   if words.is_empty() {
@@ -124,6 +129,8 @@ fn readings_from(stage: Stage, words: [Word]) -> List<Reading> {
     invariant every jobs: Reading {
       found.has(jobs) == (reads_from(stage, words, jobs) and Job.all[..at].has(jobs[0]))
     }
+
+    invariant found.all_distinct(jobs => jobs)
 
     next = step(stage, words[0], job) else continue
     found.append(each_after(job, readings_from(next, words[1..])))

@@ -1,5 +1,5 @@
 import test_tabs { css, open_tab, role }
-import ../playing { arrange }
+import ../playing { arrange, win_with }
 
 with test_tabs
 
@@ -9,6 +9,15 @@ test "a sentence's one reading is listed" {
   arrange(tab, "THE FALLS LIGHT STONE")
   expect tab.texts(role(:tab)) == ["THE det FALLS noun LIGHT verb STONE noun"]
   expect tab.texts(css(".readings h3")) == ["1 reading"]
+}
+
+test "the heading and the worm both count the readings that are listed" {
+  tab = open_tab("/")
+  win_with(tab, "THE STONE LIGHT FALLS")
+  arrange(tab, "THE COLD LIGHT FALLS FAST")
+  expect tab.count(role(:tab)) == 2
+  expect tab.texts(css(".readings h3")) == ["2 readings Choose one to see its tree."]
+  expect tab.has_text(css(".speech"), "I can read that 2 ways,")
 }
 
 test "words that aren't a sentence have no readings or tree, and the worm says why" {
