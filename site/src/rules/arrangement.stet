@@ -6,6 +6,8 @@ import ./words { Word }
 pub type Arrangement { pub readonly page: Page, pub readonly words: List<Word> }
   // Every tile is used exactly once, whatever the player does.
   claim is_permutation(@words, @page.tiles)
+  claim @words.all_distinct(word => word)
+  claim every method { @page == old @page }
 
 // The survivors arrive in the order that the player left them, which may happen to solve this page.
 // If so, the tiles are turned round until it doesn't.
@@ -23,8 +25,16 @@ pub fn Arrangement.new(page: Page) -> Arrangement {
 
 // Puts a word at a position, and keeps the others in order. Does nothing if either doesn't exist.
 pub fn Arrangement.move(edit self, word: Word, to: Int) {
-  claim @page == old @page
-  claim if (old @words).has(word) and 0 <= to < @words.size { @words[to] == word }
+  claim if (old @words).find(word) is some(was_at) and 0 <= to < @words.size {
+    @words[to] == word and @words.without(to) == (old @words).without(was_at)
+  } else {
+    @words == old @words
+  }
+
+  // Whatever is before both the word and its new place stays where it is.
+  claim every at in 0..min(to, (old @words).find(word) else 0) {
+    @words.get(at) == (old @words).get(at)
+  }
 
   from = @words.find(word) else return
   if not (0 <= to < @words.size) { return }
@@ -36,6 +46,11 @@ pub fn Arrangement.move(edit self, word: Word, to: Int) {
 // Puts right the first word that differs from the page's answer, and returns how many of the
 // opening words now agree with it.
 pub fn Arrangement.follow_answer(edit self) -> Int {
+  claim 0 <= result <= @words.size and @words[..result] == @page.answer[..result]
+
+  // A hint costs the star, so it always helps.
+  claim result == @words.size or result > (old self).agreement()
+
   at = @agreement()
   word = @page.answer.get(at) else return at
   @move(word, at)
@@ -43,6 +58,9 @@ pub fn Arrangement.follow_answer(edit self) -> Int {
 }
 
 fn Arrangement.agreement(self) -> Int {
+  claim 0 <= result <= @words.size and @words[..result] == @page.answer[..result]
+  claim result == @words.size or @words[result] != @page.answer[result]
+
   for at, word in @words {
     if word != @page.answer[at] { return at }
   }

@@ -49,17 +49,24 @@ pub type Page {
   // No page can exist unless some arrangement of all its tiles meets its goal.
   claim is_permutation(@answer, @tiles) and @goal.is_met_by(@answer)
   claim not @goal.to_save.is_empty() and not @goal.to_lose.is_empty()
+  // Moving, dragging and the goal all name a tile by its word, so no two tiles have the same one.
+  claim @tiles.all_distinct(word => word)
 
-// Returns none unless `answer` really does solve the page.
+// Returns none if a word is on two tiles, or unless `answer` really does solve the page.
 pub fn Page.of(tiles: [Word], goal: Goal, answer: [Word]) -> Page? {
-  claim if result is some(page) { page.tiles == tiles and page.goal == goal }
+  claim if result is some(page) {
+    page.tiles == tiles and page.goal == goal and page.answer == answer
+  }
+
   claim (result is not none)
     == (not goal.to_save.is_empty()
       and not goal.to_lose.is_empty()
+      and tiles.all_distinct(word => word)
       and is_permutation(answer, tiles)
       and goal.is_met_by(answer))
 
   if goal.to_save.is_empty() or goal.to_lose.is_empty() { return none }
+  if has_repeat(tiles) { return none }
   if not uses_each_once(answer, tiles) or not goal.is_met_by(answer) { return none }
   Page { tiles, goal, answer }
 }
@@ -68,4 +75,14 @@ pub fn uses_each_once(words: [Word], tiles: [Word]) -> Bool {
   claim result == is_permutation(words, tiles)
 
   (words + tiles).all(word => words.count(it => it == word) == tiles.count(it => it == word))
+}
+
+fn has_repeat(words: [Word]) -> Bool {
+  claim result == not words.all_distinct(word => word)
+
+  for at, word in words {
+    if words[..at].has(word) { return true }
+  }
+
+  false
 }

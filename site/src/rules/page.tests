@@ -22,3 +22,9 @@ test "a page needs an answer that uses each tile once and meets the goal" {
     expect Page.of(hand, keep_the_light, tiles(answer)) is none
   }
 }
+
+test "a page can't have the same word on two tiles, even if it has an answer" {
+  answer = tiles("THE STARS LIGHT THE STONE FALLS")
+  expect keep_the_light.is_met_by(answer)
+  expect Page.of(answer, keep_the_light, answer) is none
+}
