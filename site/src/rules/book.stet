@@ -11,11 +11,19 @@ pub data Book { id: Text, title: Text, drafts: List<Draft> }
 
 // Returns none if the draft's answer doesn't work with these words.
 pub fn Draft.lay_out(self, carried: [Word]) -> Page? {
-  claim if result is some(page) { page.tiles == carried + @fresh }
+  claim if result is some(page) { page.tiles == carried + @fresh and @sets_goal_of(page) }
 
   tiles = carried + @fresh
   goal = Goal { to_save: among(@goal.to_save, tiles), to_lose: among(@goal.to_lose, tiles) }
   Page.of(tiles, goal, among(@answer, tiles))
+}
+
+// The page asks for every word of the draft's goal that's among its tiles, and for no other.
+pub spec fn Draft.sets_goal_of(self, page: Page) -> Bool {
+  every word: Word {
+    page.goal.to_save.has(word) == (@goal.to_save.has(word) and page.tiles.has(word))
+      and page.goal.to_lose.has(word) == (@goal.to_lose.has(word) and page.tiles.has(word))
+  }
 }
 
 fn among(words: [Word], tiles: [Word]) -> List<Word> { words.filter(word => tiles.has(word)) }
@@ -34,6 +42,9 @@ pub type Progress {
   claim if @page is some(page) {
     page.tiles == carried(@lines) + @book.drafts[@lines.size].fresh
   }
+  // Its goal is the author's, for the words that are there.
+  claim if @page is some(page) { @book.drafts[@lines.size].sets_goal_of(page) }
+  claim every method { @book == old @book }
 
 pub fn carried(lines: [Line]) -> List<Word> {
   claim if lines.last() is some(line) { result == survivors(line.words) } else { result == [] }
@@ -42,6 +53,8 @@ pub fn carried(lines: [Line]) -> List<Word> {
 }
 
 pub fn Progress.new(take book: Book) -> Progress {
+  claim result.book == book and result.lines.is_empty()
+
   Progress { page: page_after(book, []), lines: [], book }
 }
 
@@ -58,6 +71,16 @@ pub fn Progress.turn(edit self, line: Line) -> Bool {
       and page.goal.is_met_by(line.words))
   claim if result { @lines == old @lines + [line] } else { identical(self, old self) }
 
+  // These are the harms: the page turns though a word that the author wanted saved is left behind,
+  // or one that they wanted lost comes along.
+  claim if result and old @page is some(page) {
+    wanted = @book.drafts[old @lines.size].goal
+    every word in page.tiles {
+      (if wanted.to_save.has(word) { carried(@lines).has(word) })
+        and (if wanted.to_lose.has(word) { not carried(@lines).has(word) })
+    }
+  }
+
   page = @page else return false
   if not uses_each_once(line.words, page.tiles) { return false }
   if not page.goal.is_met_by(line.words) { return false }
@@ -69,8 +92,16 @@ pub fn Progress.turn(edit self, line: Line) -> Bool {
 
 // Plays saved lines again, and stops at the first that doesn't win its page.
 pub fn resume(take book: Book, lines: [Line]) -> Progress {
+  claim result.book == book and result.lines.is_prefix_of(lines)
+  claim if lines.get(result.lines.size) is some(line) and result.page is some(page) {
+    not (is_permutation(line.words, page.tiles) and page.goal.is_met_by(line.words))
+  }
+
   var progress = Progress(book)
-  for line in lines {
+  spec opened = progress.book
+  for at, line in lines {
+    invariant progress.book == opened and progress.lines == lines[..at]
+
     if not progress.turn(line) { break }
   }
 

@@ -1,35 +1,64 @@
 import ./arrangement { Arrangement }
 import ./model { every_order }
+import ./page { Page }
 import ./words { Word }
 import ./worm { survivors }
 
-// Lays out each page for every row of survivors that can reach it, and checks that it has an answer
-// and isn't solved already. Returns how many different sets of words reach each page.
-fn ways_onto_each_page(book: Book) -> List<Int> {
-  var hands: List<List<Word>> = [[]], counts = List<Int>()
+// Lays out a page for every row of survivors that can reach it, by trying every order of the tiles
+// on the page before. The result has a list for each draft.
+fn ways_onto_each_page(book: Book) -> List<List<Page>> {
+  var hands: List<List<Word>> = [[]], ways = List<List<Page>>()
   for draft in book.drafts {
-    counts.push(Set.of(hands.map(hand => hand.sorted_by(word => Int(word)))).size)
+    pages = hands.map(hand => draft.lay_out(hand) else panic("no answer to: {draft.note}"))
     var next = Set<List<Word>>()
-    for hand in hands {
-      page = draft.lay_out(hand) else panic("no answer to: {draft.note}")
-      expect Set.of(page.tiles).size == page.tiles.size and page.tiles.size <= 7
-      expect not page.goal.is_met_by(Arrangement(page).words)
+    for page in pages {
       for order in every_order(page.tiles) {
         if page.goal.is_met_by(order) { next.add(survivors(order)) }
       }
     }
 
+    ways.push(pages)
     hands = []
     for hand in next { hands.push(hand) }
   }
 
-  counts
+  ways
 }
 
 test "every page can be won, whichever winning sentences came before it" {
   set_time_limit(120s)
   ways = books.map(book => ways_onto_each_page(book))
-  expect ways == [[1, 1, 1, 1], [1, 1, 1, 2, 1], [1, 1, 1, 1], [1, 1, 1, 1, 2]]
+  for page in ways.flat_map(it => it).flat_map(it => it) {
+    expect Set.of(page.tiles).size == page.tiles.size and page.tiles.size <= 7
+    expect not page.goal.is_met_by(Arrangement(page).words)
+  }
+
+  counts = ways.map(book => book.map(pages => count_hands(pages)))
+  expect counts == [[1, 1, 1, 1], [1, 1, 1, 2, 1], [1, 1, 1, 1], [1, 1, 1, 1, 2]]
+}
+
+fn count_hands(pages: [Page]) -> Int {
+  Set.of(pages.map(page => page.tiles.sorted_by(word => Int(word)))).size
+}
+
+// A page leaves out a word that isn't among its tiles, so a slip in a draft would go unseen.
+test "a word drops out of a goal only if the page before left it to the player" {
+  set_time_limit(120s)
+  var dropped = List<Text>()
+  for book in books {
+    for at, pages in ways_onto_each_page(book) {
+      goal = book.drafts[at].goal
+      expect pages.all(page => page.goal.to_save == goal.to_save)
+      expect pages.any(page => page.goal.to_lose == goal.to_lose)
+      for word in goal.to_lose {
+        if pages.any(page => not page.goal.to_lose.has(word)) {
+          dropped.push("{word.caps()} on page {at + 1} of {book.id}")
+        }
+      }
+    }
+  }
+
+  expect dropped == ["PAST on page 4 of giant", "LEFT on page 5 of rose"]
 }
 
 test "no book's first page is solved before the player has touched it" {
