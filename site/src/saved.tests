@@ -1,0 +1,67 @@
+// A saved place is only an edition's number and some sentences, so it depends on the press printing
+// what it printed before, and on those sentences still winning. If one of these tests fails, the
+// change would lose players' places. Don't just write the new answers into golden/.
+import ./glossary { explain }
+import ./rules/library { books }
+import ./rules/press { print_edition }
+import ./rules/search { sentences }
+import ./rules/words { Word }
+
+const golden_dictionary: Str = embed "golden/dictionary.txt"
+const golden_books: Str = embed "golden/books.txt"
+
+const pinned_editions: List<Int> = List.filled_by(20, at => at + 1) + [100, 1000, 65_536, 1_000_000]
+
+fn entry(word: Word) -> Text {
+  "{word.caps()}: {word.jobs().map(job => explain(word, job)).join("; ")}"
+}
+
+// The press deals by position, so even a new word or a new order reprints every edition.
+test "the dictionary is the one that the editions were printed from" {
+  expect Word.all.map(word => entry(word)) == golden_dictionary.lines().map(line => Text(line))
+}
+
+// Plays a book by its own answers, and describes each page.
+fn contents(book: Book) -> List<Text> {
+  var progress = Progress(book), pages = List<Text>()
+  while progress.page is some(page) {
+    winners = sentences(page.tiles).count(words => page.goal.is_met_by(words))
+    goal = "save {spell(page.goal.to_save)} | lose {spell(page.goal.to_lose)}"
+    pages.push("{book.id} | {spell(page.tiles)} | {goal} | {spell(page.answer)} | 1 of {winners}")
+    answer = copy page.answer
+    if not progress.turn(Line { words: answer, has_star: true }) { panic("the answer loses") }
+  }
+
+  pages
+}
+
+fn expect_unchanged(book: Book) {
+  pinned = golden_books.lines().filter(line => line.starts_with("{book.id} |"))
+  expect contents(book) == pinned.map(line => Text(line))
+}
+
+test "a written book holds what it always has" { expect_unchanged(books[each(0..books.size)]) }
+
+test "an edition holds what it always has" {
+  set_time_limit(120s)
+  expect_unchanged(print_edition(pinned_editions[each(0..pinned_editions.size)]))
+}
+
+test "a place that's kept comes back with its stars, and leaves the other books alone" (
+  stars: [Bool],
+) {
+  var saved = Saved {}, places = List<Progress>()
+  for book in books {
+    var progress = Progress(book)
+    for has_star in stars {
+      answer = copy (progress.page else break).answer
+      expect progress.turn(Line { words: answer, has_star })
+    }
+
+    saved.keep(progress)
+    places.push(progress)
+  }
+
+  read_back = json.decode<Saved>(json.encode(saved))
+  expect books.map(book => read_back.progress_in(book)) == places
+}
