@@ -1,12 +1,14 @@
 // The course of a dinner, as the player sees it.
 import ./rules/words { Word }
-import ./rules/worm { eats }
+import ./rules/worm { eats, is_surely_adjective, survivors }
 
 // `crawling` and `tasting` have the position of the word that the worm is visiting.
 pub type Phase = arranging | crawling(Int) | tasting(Int) | dined
 
 // The worm visits each word that could be an adjective, from left to right.
 fn stops(words: [Word]) -> List<Int> {
+  claim result == range_list(0, words.size).filter(at => words[at].can_be(:adjective))
+
   var found = List<Int>()
   for at, word in words {
     if word.can_be(:adjective) { found.push(at) }
@@ -16,6 +18,14 @@ fn stops(words: [Word]) -> List<Int> {
 }
 
 pub fn Phase.next(self, words: [Word]) -> Phase {
+  // The worm never goes back, and it stops to taste each word that it eats.
+  claim every at in 0..words.size {
+    (if @has_reached(at) { result.has_reached(at) })
+      and (if result.has_reached(at) and not @has_reached(at) and is_surely_adjective(words, at) {
+        result == :tasting(at)
+      })
+  }
+
   passed = match self {
     :arranging => -1
     :crawling(at) => return :tasting(at)
@@ -35,8 +45,32 @@ pub fn Phase.pause(self) -> Duration? {
   }
 }
 
+// Whether the worm has tasted the word at this position, or gone by it.
+spec fn Phase.has_reached(self, at: Int) -> Bool {
+  match self {
+    :arranging => false
+    :crawling(target) => at < target
+    :tasting(target) => at <= target
+    :dined => true
+  }
+}
+
 // The words that the worm has bitten into so far.
 pub fn Phase.eaten(self, words: [Word]) -> List<Word> {
+  claim result
+    == range_list(0, words.size)
+      .filter(at => @has_reached(at) and is_surely_adjective(words, at))
+      .map(at => words[at])
+
+  // A survivor is never seen to be eaten, and by the end of dinner every other word has been.
+  claim if words.all_distinct(word => word) {
+    every word in result { not survivors(words).has(word) }
+  }
+
+  claim if self == :dined {
+    every word in words { result.has(word) or survivors(words).has(word) }
+  }
+
   reached = match self {
     :arranging => 0
     :crawling(at) => at
@@ -44,7 +78,12 @@ pub fn Phase.eaten(self, words: [Word]) -> List<Word> {
     :dined => words.size
   }
 
-  stops(words).filter(at => at < reached and eats(words, at)).map(at => words[at])
+  var bitten = List<Word>()
+  for at, word in words {
+    if at < reached and word.can_be(:adjective) and eats(words, at) { bitten.push(word) }
+  }
+
+  bitten
 }
 
 pub type Cue = munch | sniff | cheer | sigh

@@ -1,5 +1,5 @@
 import test_tabs { css, open_tab, role, wait }
-import ../playing { arrange, dine_on, sentence, speech, win_with }
+import ../playing { arrange, dine_on, first_book, sentence, speech, win_with }
 
 with test_tabs
 
@@ -16,6 +16,20 @@ test "the worm goes word by word, and the survivors are carried to the next page
   tab.click("Turn the page")
   expect sentence(tab) == "THE LIGHT FALLS FAST COLD" and tab.is_visible("Page 2 of 4")
   expect tab.count(css(".segment")) == 7
+}
+
+test "the tiles that are seen to be left are the ones that reach the next page" {
+  set_time_limit(120s)
+  tab = open_tab("/")
+  for text in first_book[..3] {
+    dine_on(tab, text)
+    left = tab.texts(css(".tile:not(.eaten) .word"))
+    tab.click("Turn the page")
+
+    // Each of this book's later pages brings two new words.
+    tiles = tab.texts(css(".tile .word"))
+    expect tiles[..tiles.size - 2] == left
+  }
 }
 
 test "a spoiled dinner can't turn the page, and the words can be put back" {
