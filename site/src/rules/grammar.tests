@@ -54,3 +54,41 @@ test "every order of some versatile words is read as the model reads it" {
 test "any words are read as the model reads them" (words: List<Word>) {
   expect_model_agrees(words[..min(words.size, 9)])
 }
+
+// The fewest words that bring the grammar to each of its stages.
+fn openings() -> Map<Stage, List<Word>> {
+  var found = Map<Stage, List<Word>>(), done = 0
+  found[start] = []
+  while done < found.size {
+    stage = found.keys()[done]
+    for word in Word.all {
+      for job in word.jobs() {
+        next = step(stage, word, job) else continue
+        if not found.has(next) { found[next] = found[stage] + [word] }
+      }
+    }
+
+    done += 1
+  }
+
+  found
+}
+
+// Each kind of word that could come next, with subjects and verbs of both numbers.
+const endings: List<Text> = [
+  "", "GOLD", "GIANT", "DRY", "STILL", "THE GIANT", "DRY GOLD", "DRY GIANT", "ROUND STARS",
+  "FALLS", "CLEAR", "STILL FALLS", "STILL CLEAR", "STILL STILL FALLS", "STILL ROUND STARS FALLS",
+  "ROUND STARS FALLS", "ROUND GOLD CLEAR", "STARS FALLS", "STARS CLEAR", "GIANT FALLS",
+  "GIANT CLEAR", "THE GIANT FALLS", "THE GIANT CLEAR",
+]
+
+test "every word, at every stage of a sentence, is read as the model reads it" {
+  set_time_limit(120s)
+  found = openings()
+  expect found.size == 23
+  for _, opening in found {
+    for ending in endings.map(text => tiles(text)) {
+      for word in Word.all { expect_model_agrees(opening + [word] + ending) }
+    }
+  }
+}
