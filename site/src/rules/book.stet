@@ -1,32 +1,25 @@
 // A book, and the player's way through it. What survives each page is carried onto the next.
-import ./page { Goal, Page, uses_each_once }
+import ./draft { Draft, can_be_finished, every_route_works }
+import ./page { Page, uses_each_once }
 import ./words { Word }
-import ./worm { survivors }
+import ./worm { survives, survivors }
 
-// A page as its author wrote it. Which words reach it depends on the player, so its goal and its
-// answer may name a word that isn't there.
-pub data Draft { fresh: List<Word>, goal: Goal, answer: List<Word>, note: Text, nudge: Text }
+// A book that hasn't been checked yet.
+pub data Manuscript { id: Text, title: Text, drafts: List<Draft> }
 
-pub data Book { id: Text, title: Text, drafts: List<Draft> }
+pub type Book { pub readonly id: Text, pub readonly title: Text, pub readonly drafts: List<Draft> }
+  // Every page can be won, whichever winning sentences came before it.
+  claim not @drafts.is_empty() and can_be_finished(@drafts, [])
 
-// Returns none if the draft's answer doesn't work with these words.
-pub fn Draft.lay_out(self, carried: [Word]) -> Page? {
-  claim if result is some(page) { page.tiles == carried + @fresh and @sets_goal_of(page) }
-
-  tiles = carried + @fresh
-  goal = Goal { to_save: among(@goal.to_save, tiles), to_lose: among(@goal.to_lose, tiles) }
-  Page.of(tiles, goal, among(@answer, tiles))
-}
-
-// The page asks for every word of the draft's goal that's among its tiles, and for no other.
-pub spec fn Draft.sets_goal_of(self, page: Page) -> Bool {
-  every word: Word {
-    page.goal.to_save.has(word) == (@goal.to_save.has(word) and page.tiles.has(word))
-      and page.goal.to_lose.has(word) == (@goal.to_lose.has(word) and page.tiles.has(word))
+// Returns none if there are no pages, or if some win might lead to a page that has no answer.
+pub fn Manuscript.bind(self) -> Book? {
+  claim if result is some(book) {
+    book.id == @id and book.title == @title and book.drafts == @drafts
   }
-}
 
-fn among(words: [Word], tiles: [Word]) -> List<Word> { words.filter(word => tiles.has(word)) }
+  if @drafts.is_empty() or not every_route_works(@drafts, []) { return none }
+  Book { id: @id, title: @title, drafts: @drafts }
+}
 
 // The sentence that won a page. It has a star if it took no hint and no spoiled dinner.
 pub data Line { words: List<Word>, has_star: Bool }
@@ -44,6 +37,8 @@ pub type Progress {
   }
   // Its goal is the author's, for the words that are there.
   claim if @page is some(page) { @book.drafts[@lines.size].sets_goal_of(page) }
+  // No win leads to a dead end.
+  claim can_be_finished(@book.drafts[@lines.size..], carried(@lines))
   claim every method { @book == old @book }
 
 pub fn carried(lines: [Line]) -> List<Word> {
@@ -59,12 +54,17 @@ pub fn Progress.new(take book: Book) -> Progress {
 }
 
 fn page_after(book: Book, lines: [Line]) -> Page? {
+  proved require lines.size <= book.drafts.size
+  proved require can_be_finished(book.drafts[lines.size..], carried(lines))
+  claim (result is none) == (lines.size == book.drafts.size)
+
   draft = try book.drafts.get(lines.size)
-  draft.lay_out(carried(lines)) else panic("a page of this book has no answer")
+  draft.lay_out(carried(lines))
 }
 
 // Goes on to the next page, if the line wins this one.
 pub fn Progress.turn(edit self, line: Line) -> Bool {
+  claim never panics except ["deep recursion"]
   claim result
     == (old @page is some(page)
       and is_permutation(line.words, page.tiles)
@@ -85,6 +85,9 @@ pub fn Progress.turn(edit self, line: Line) -> Bool {
   if not uses_each_once(line.words, page.tiles) { return false }
   if not page.goal.is_met_by(line.words) { return false }
   lines = @lines + [line]
+  prove @book.drafts[@lines.size].is_won_by(line.words)
+  prove carried(lines) == line.words.filter(word => survives(line.words, word))
+  prove can_be_finished(@book.drafts[lines.size..], carried(lines))
   @page = page_after(@book, lines)
   @lines = lines
   true

@@ -1,5 +1,6 @@
 import ./library { books }
 import ./model { tiles }
+import ./page { Goal }
 import ./words { spell }
 
 fn line(text: Str) -> Line { Line { words: tiles(text), has_star: true } }
@@ -32,4 +33,33 @@ test "a word that's left to the player follows them only if it lives" {
 test "saved lines count only up to the first that doesn't win" {
   saved = ["THE STONE LIGHT FALLS", "THE LIGHT FALLS", "THE COLD LIGHT FALLS FAST"]
   expect resume(books[0], saved.map(text => line(text))).lines.size == 1
+}
+
+fn draft(fresh: Str, save: Str, lose: Str, answer: Str) -> Draft {
+  goal = Goal { to_save: tiles(save), to_lose: tiles(lose) }
+  Draft { fresh: tiles(fresh), goal, answer: tiles(answer), note: "", nudge: "" }
+}
+
+fn can_bind(drafts: [Draft]) -> Bool { Manuscript { id: "", title: "", drafts }.bind() is not none }
+
+test "a book isn't bound if some win leads to a dead end" {
+  // PAST is left to the player here, and the draft's own answer spares it.
+  first =
+    draft("THE CALM GIANT WAVES PAST SHIPS", "GIANT", "CALM", "THE CALM GIANT WAVES PAST SHIPS")
+  expect can_bind([first, draft("OLD", "GIANT", "OLD", "THE OLD GIANT WAVES PAST SHIPS")])
+
+  // The first of these has nothing to save if PAST is eaten, and the second no answer if it's
+  // spared.
+  expect not can_bind([first, draft("OLD", "PAST", "OLD", "THE OLD GIANT WAVES PAST SHIPS")])
+  expect not can_bind([first, draft("OLD", "GIANT", "OLD", "THE OLD GIANT WAVES SHIPS")])
+}
+
+test "a book isn't bound with no pages, or if a new word is one that survived" {
+  first = draft("THE LIGHT STONE FALLS", "LIGHT", "STONE", "THE STONE LIGHT FALLS")
+  expect not can_bind([])
+  expect can_bind([first, draft("STONE", "LIGHT", "STONE", "THE STONE LIGHT FALLS")])
+  expect not can_bind([
+    first,
+    draft("STONE LIGHT", "FALLS", "STONE", "THE STONE LIGHT LIGHT FALLS"),
+  ])
 }

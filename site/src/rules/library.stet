@@ -1,10 +1,14 @@
-// The books on the shelf. library.tests tries every way through each of them.
-import ./book { Book, Draft }
+// The books on the shelf.
+import ./book { Book, Manuscript }
+import ./draft { Draft }
 import ./page { Goal }
 
-pub const books: List<Book> = [keep_the_light, giants_doubt, garden_path, rose]
+// This is worked out by the build, which stops if a book can't be bound.
+pub const books: List<Book> = [keep_the_light, giants_doubt, garden_path, rose].map(
+  written => written.bind() else panic("a page of {written.title} may have no answer")
+)
 
-const keep_the_light = Book {
+const keep_the_light = Manuscript {
   id: "light",
   title: "Keep the Light",
   drafts: [
@@ -42,7 +46,7 @@ const keep_the_light = Book {
   ],
 }
 
-const giants_doubt = Book {
+const giants_doubt = Manuscript {
   id: "giant",
   title: "The Giant's Doubt",
   drafts: [
@@ -89,7 +93,7 @@ const giants_doubt = Book {
   ],
 }
 
-const garden_path = Book {
+const garden_path = Manuscript {
   id: "garden",
   title: "The Garden Path",
   drafts: [
@@ -126,7 +130,7 @@ const garden_path = Book {
   ],
 }
 
-const rose = Book {
+const rose = Manuscript {
   id: "rose",
   title: "A Rose by Any Other Job",
   drafts: [

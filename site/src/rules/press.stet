@@ -1,7 +1,8 @@
 // The press prints new books. It deals some tiles, tries every sentence that they make, and asks
 // for the dinner that's hardest to arrange.
 import random { Rng }
-import ./book { Book, Draft }
+import ./book { Book, Manuscript }
+import ./draft { Draft }
 import ./grammar { readings }
 import ./page { Goal }
 import ./search { sentences }
@@ -20,16 +21,30 @@ const staples =
 
 // The same number always gives the same book.
 pub fn print_edition(number: Int) -> Book {
-  var dice = random.new(number), drafts = List<Draft>(), carried = List<Word>()
-  var unused = edible
+  claim result.drafts.size == 5
+
+  // A place is saved under its book's id, so no two editions may share one.
+  claim result.id == "edition-{number}"
+
+  // If the deals go so badly that they don't make a whole book, the press begins again.
+  var dice = random.new(number)
+  loop {
+    if deal_book(number, edit dice) is some(book) { return book }
+  }
+}
+
+fn deal_book(number: Int, edit dice: Rng) -> Book? {
+  claim if result is some(book) { book.drafts.size == 5 and book.id == "edition-{number}" }
+
+  var drafts = List<Draft>(), carried = List<Word>(), unused = edible
   for size in tiles_on_each_page {
-    draft = deal_page(carried, size, unused, edit dice) else break
+    draft = try deal_page(carried, size, unused, edit dice)
     carried = survivors(draft.answer)
     unused.retain(word => not draft.fresh.has(word))
     drafts.push(draft)
   }
 
-  Book { id: "edition-{number}", title: "Edition No. {number}", drafts }
+  Manuscript { id: "edition-{number}", title: "Edition No. {number}", drafts }.bind()
 }
 
 fn deal_page(carried: [Word], size: Int, unused: [Word], edit dice: Rng) -> Draft? {

@@ -34,9 +34,16 @@ pub fn survivors(words: [Word]) -> List<Word> {
     .filter(at => not is_surely_adjective(words, at))
     .map(at => words[at])
   claim every word: Word { result.has(word) == survives(words, word) }
+  claim if words.all_distinct(word => word) {
+    result == words.filter(word => survives(words, word))
+  }
 
   var left = List<Word>()
   for at, word in words {
+    invariant if words.all_distinct(it => it) {
+      left == words[..at].filter(it => survives(words, it))
+    }
+
     if not eats(words, at) { left.push(word) }
   }
 
