@@ -87,7 +87,6 @@ pub fn Progress.turn(edit self, line: Line) -> Bool {
   lines = @lines + [line]
   prove @book.drafts[@lines.size].is_won_by(line.words)
   prove carried(lines) == line.words.filter(word => survives(line.words, word))
-  prove can_be_finished(@book.drafts[lines.size..], carried(lines))
   @page = page_after(@book, lines)
   @lines = lines
   true

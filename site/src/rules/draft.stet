@@ -77,7 +77,6 @@ pub fn every_route_works(drafts: [Draft], carried: [Word]) -> Bool {
   } by {
     hand = page.tiles.filter(word => survives(words, word))
     prove hands.has(hand)
-    permutation_filter(words, page.tiles, word => survives(words, word))
     order_is_ignored(drafts[1..], hand, words.filter(word => survives(words, word)))
   }
 

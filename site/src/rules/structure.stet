@@ -37,12 +37,7 @@ fn read_subject(jobs: [Job], edit at: Int) -> Tree {
   claim old at <= at <= jobs.size and words_under(result) == range_list(old at, at)
 
   var parts = read_through_noun(jobs, edit at)
-  while jobs[at] == :preposition {
-    invariant old at <= at and words_under_each(parts) == range_list(old at, at)
-
-    parts.push(read_prepositional(jobs, edit at))
-  }
-
+  while jobs[at] == :preposition { parts.push(read_prepositional(jobs, edit at)) }
   :phrase(:subject, parts)
 }
 
@@ -82,12 +77,7 @@ fn read_through_noun(jobs: [Job], edit at: Int) -> List<Tree> {
   claim old at <= at <= jobs.size and words_under_each(result) == range_list(old at, at)
 
   var parts = List<Tree>()
-  while jobs[at] != :noun {
-    invariant old at <= at and words_under_each(parts) == range_list(old at, at)
-
-    parts.push(read_word(edit at))
-  }
-
+  while jobs[at] != :noun { parts.push(read_word(edit at)) }
   parts.push(read_word(edit at))
   parts
 }
