@@ -18,14 +18,20 @@ It's written in Stet, whose pages are experimental, and it has only been tried i
 
 | Rule | How we know |
 |-|-|
-| The readings that are found are all the valid ones, and no others. | Proved, in `grammar.stet`. "Valid" means accepted by that file's `step`. That `step` is the grammar that the Rules dialog describes is only tested, against a separate model. |
+| The readings that are found are all the valid ones, once each, and no others. | Proved, in `grammar.stet`. "Valid" means accepted by that file's `step`. That `step` is the grammar that the Rules dialog describes is only tested, against a separate model, with every word at every stage of a sentence. |
 | The worm eats a word exactly when the words have a reading, and it's an adjective in every one. | Proved, in `worm.stet`. So is that it never eats a word that can't be an adjective. |
-| Every tile is used exactly once. | Proved of every arrangement, in `arrangement.stet`. |
-| A page is won exactly when all its tiles make a sentence from which every word to save survives, and no word to lose does. | Proved, in `page.stet` and `book.stet`. |
+| The words that are marked as eaten by the end of dinner are just those that don't survive. | Proved, in `dinner.stet`. So is that no survivor is marked along the way, and that the worm stops at each word that it eats, unless the player skips ahead. Drawing the marks is only tested. |
+| A tree has every word once, in order. | Proved, in `structure.stet`. That every reading has a tree, with the phrases that the Rules dialog describes, is only tested, for every row of up to eight jobs that the grammar accepts. |
+| A page's words are all different, and every tile is used exactly once. | Proved of every page and arrangement, in `page.stet` and `arrangement.stet`. So is that a move puts its word in place and keeps the others in order, and that following the answer always puts more of the opening right, until all of it is. |
 | A page's tiles are the last page's survivors and its own new words. | Proved, in `book.stet`. |
-| Each page has an arrangement that saves and loses the required words. | Checked whenever a page is laid out, and it's proved that no page can exist without passing. That the check never fails is only tested: for every way of winning the four written books, and for the press's first 40 editions. |
+| A page's goal is the one that was written for it, less any word that isn't among its tiles. | Proved, in `draft.stet` and `book.stet`. That the written books leave out only PAST and LEFT, where the player has had them eaten, is tested for every way of winning. |
+| A page is won exactly when all its tiles make a sentence from which every word to save survives, and no word to lose does. | Proved, in `page.stet` and `book.stet`. |
+| Each page has an arrangement that saves and loses the required words, whichever winning sentences came before it. | Checked whenever a book is bound: by the build for the written books, and as the page runs for an edition. It's proved, in `draft.stet` and `book.stet`, that no book can exist without passing, that passing covers every way of winning, and that turning a page can't panic, short of running out of stack. |
+| An edition has five pages. | Proved of any edition that the press hands over, in `press.stet`. It deals again until it has a whole book that passes the check above. That it ever stops is only tested, for the first 40 editions and for generated numbers. |
+| A saved place is played again, up to its first line that doesn't win. | Proved, in `book.stet`. Writing it to the browser and reading it back are only tested. |
+| A new version keeps the players' places. | Only tested. `site/src/golden/` pins the dictionary, the written books and 24 editions, so a change to any of them fails a test. |
 
-The claims are about calls that return, and none is about what's drawn. These are only tested: the trees, the list of readings, which tiles are seen to be eaten, the worm's remarks, hints, stars, saving, and the phone's layout. Tests check which sound is chosen, and not how it sounds. Nothing checks that the dictionary is good English.
+The claims are about calls that return, and none is about what's drawn or about what a view passes to the rules. These are only tested: the drawing of the trees, the list of readings, the worm's remarks, the Hint button, that a page doesn't begin solved, stars, and the phone's layout. Tests check which sound is chosen, and not how it sounds. Nothing checks that the dictionary is good English, or that the press's pages are hard.
 
 ## Where the brief was silent
 
@@ -33,7 +39,8 @@ The claims are about calls that return, and none is about what's drawn. These ar
 - The grammar knows agreement, but not meaning. It has no commands, questions or conjunctions, and the dictionary gives only a word's commoner jobs.
 - Survivors are carried from page to page within a book, and each book starts afresh. A few words are neither precious nor unwanted, and follow you only if you spare them.
 - A page earns a star if it's won with no hint and no spoiled dinner.
-- Your place in each book is kept in the browser, from the moment that a winning dinner begins. A page in progress isn't kept, so a reload resets its tiles and forgives its hints.
+- Your place in each book is kept in the browser, from the moment that a winning dinner begins. A page in progress isn't kept. So a reload, or opening another book and coming back, resets its tiles and forgives both its hints and its spoiled dinners. Once a page is won, its star or the lack of one is kept.
+- An edition is printed again from its number each time. Adding, moving or changing a word in the dictionary, or changing the grammar or the press, may reprint it, and a place in it then falls back to its last line that still wins.
 
 ## The code
 
