@@ -1,0 +1,70 @@
+// What a tab does to a save that it hasn't heard of yet, or that another version wrote.
+import json
+import test_tabs { BrowserTab, css, open_blank_tab }
+import ./playing { arrange, open_book }
+import ./rules/book { Book }
+import ./rules/library { books }
+import ./rules/press { print_edition }
+import ./rules/words { spell }
+import ./saved { Edition, Saved, SavedLine }
+
+with test_tabs
+
+const key = "adjective-eater"
+
+// A save in which this book is open, and its first few pages have been won.
+fn save_in(book: Book, pages: Int, edition: Edition = 1) -> Saved {
+  var saved = Saved { open_book: book.id, edition }
+  saved.bookmarks[book.id] =
+    book.drafts[..pages].map(draft => SavedLine { sentence: spell(draft.answer), has_star: true })
+  saved
+}
+
+fn open_with(saved: Saved) -> BrowserTab {
+  tab = open_blank_tab()
+  tab.store(:local, key, json.encode(saved))
+  tab.visit("/")
+  tab
+}
+
+fn miss(tab: BrowserTab, saved: Saved) {
+  tab.store(:local, key, json.encode(saved), is_heard: false)
+}
+
+fn stored(tab: BrowserTab) -> Saved { json.decode<Saved>(tab.stored(:local, key) else "") }
+
+fn place(tab: BrowserTab) -> Text { tab.texts(css(".margin h2, .folio")).join(", ") }
+
+test "winning an old page doesn't undo the pages that another tab has won" {
+  tab = open_with(save_in(books[0], 0))
+  miss(tab, save_in(books[0], 3))
+  arrange(tab, "THE STONE LIGHT FALLS")
+  tab.click("Let the worm dine")
+  tab.reload()
+  expect place(tab) == "Keep the Light, Page 4 of 4"
+}
+
+test "opening a book doesn't undo the pages that another tab has won" {
+  tab = open_with(save_in(books[2], 0))
+  miss(tab, save_in(books[0], 3))
+  open_book(tab, "Keep the Light")
+  expect place(tab) == "Keep the Light, Page 4 of 4"
+  tab.reload()
+  expect place(tab) == "Keep the Light, Page 4 of 4"
+}
+
+test "the next edition isn't skipped when another tab has begun it" {
+  tab = open_with(save_in(print_edition(1), 5))
+  miss(tab, save_in(print_edition(2), 2, edition: 2))
+  tab.click("Open the next book")
+  expect place(tab) == "Edition No. 2, Page 3 of 5"
+}
+
+test "opening a book doesn't rub out lines that only another version can read" {
+  var saved = save_in(books[0], 0)
+  saved.bookmarks["garden"] = [SavedLine { sentence: "THE OLD MAN EMPTY ZEBRAS", has_star: true }]
+  tab = open_with(saved)
+  open_book(tab, "The Garden Path")
+  expect place(tab) == "The Garden Path, Page 1 of 4"
+  expect stored(tab).bookmarks == saved.bookmarks
+}
