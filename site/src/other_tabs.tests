@@ -68,3 +68,49 @@ test "opening a book doesn't rub out lines that only another version can read" {
   expect place(tab) == "The Garden Path, Page 1 of 4"
   expect stored(tab).bookmarks == saved.bookmarks
 }
+
+type Step = play_on | open_written_book | open_edition
+
+// Plays on by winning the page, or by opening the next book if this one is finished.
+fn take_step(tab: BrowserTab, step: Step, book: Book, pages: Int) {
+  match step {
+    :play_on if pages == book.drafts.size => tab.click("Open the next book")
+    :play_on => {
+      arrange(tab, spell(book.drafts[pages].answer))
+      tab.click("Let the worm dine")
+      if tab.is_visible("Skip to the end") {
+        tab.click("Skip to the end")
+        tab.click("Turn the page")
+      }
+    }
+    :open_written_book => open_book(tab, "The Garden Path")
+    :open_edition => open_book(tab, "Edition No.")
+  }
+}
+
+fn book_on_show(tab: BrowserTab) -> Book {
+  shelf = books + [print_edition(1), print_edition(2)]
+  shelf.first_where(book => tab.texts(css(".margin h2")) == [book.title]) else panic("no such book")
+}
+
+test "whatever a tab has missed, it loses nothing that's saved, and shows the place that's kept" {
+  set_time_limit(120s)
+  (book, pages) = each((books[0], 1), (print_edition(1), 5))
+  var missed = save_in(book, pages)
+  (other, won) = each((books[0], 0), (books[0], 3), (books[2], 2), (print_edition(1), 2))
+  missed.bookmarks[other.id] = save_in(other, won).bookmarks[other.id]
+  missed.open_book = other.id
+
+  tab = open_with(save_in(book, pages))
+  miss(tab, missed)
+  take_step(tab, each(Step.all), book, pages)
+  now = stored(tab)
+  for id, lines in missed.bookmarks { expect now.bookmarks[id].strip_prefix(lines) is not none }
+
+  // An edition leaves the shelf only when it's finished.
+  expect now.edition == 1 or missed.progress_in(print_edition(1)).page is none
+
+  shown = now.progress_in(book_on_show(tab))
+  folio = if shown.page is none { "Finished" } else { "Page {shown.lines.size + 1} of" }
+  expect tab.has_text(css(".folio"), folio)
+}

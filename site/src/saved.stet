@@ -18,15 +18,23 @@ pub data Saved {
 SavedLine is Json
 Saved is Json
 
+fn Saved.lines_in(self, id: Str) -> List<SavedLine> { @bookmarks.get(id) else [] }
+
 pub fn Saved.progress_in(self, book: Book) -> Progress {
-  kept = @bookmarks.get(book.id) else []
-  resume(book, kept.map(line => Line {
+  resume(book, @lines_in(book.id).map(line => Line {
     words: parse(line.sentence) else [],
     has_star: line.has_star,
   }))
 }
 
 pub fn Saved.keep(edit self, progress: Progress) {
+  // No page that's been won is lost, in this book or any other, however stale `progress` is.
+  spec id = progress.book.id
+  spec won = (old self).progress_in(progress.book).lines.size
+  claim (old self).lines_in(id)[..won].is_prefix_of(@lines_in(id))
+  claim every other, lines in old @bookmarks { other == id or @bookmarks.get(other) == lines }
+  claim @edition == old @edition
+
   @open_book = progress.book.id
   @bookmarks[progress.book.id] =
     progress.lines.map(line => SavedLine { sentence: spell(line.words), has_star: line.has_star })
