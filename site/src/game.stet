@@ -3,7 +3,7 @@ import storage
 import ./rules/book { Book, Line, Progress }
 import ./rules/library { books }
 import ./rules/press { print_edition }
-import ./saved { Edition, Saved }
+import ./saved { Saved }
 
 live slot = storage.slot("adjective-eater", Saved {}, on.outside_change: catch_up())
 
@@ -30,19 +30,18 @@ fn show(take next: Progress) {
   @sitting += 1
 }
 
-fn save() {
-  reached = @latest
-  @slot.change(it => it.keep(reached))
-}
-
-// Another tab may have played on in this book, and saving from here would undo that.
+// Another tab may have played on in this book, or started it again.
 fn catch_up() {
   theirs = @slot.value.progress_in(@latest.book)
   if theirs.lines != @latest.lines { show(theirs) }
 }
 
 pub fn win(line: Line) {
-  if @latest.turn(line) { save() }
+  // If there's a save that this tab hasn't heard of, it has to catch up before it moves on.
+  @slot.read_again()
+  if not @latest.turn(line) { return }
+  reached = @latest
+  @slot.change(it => it.keep(reached))
 }
 
 pub fn turn_page() {
@@ -53,20 +52,17 @@ pub fn turn_page() {
 pub fn progress_in(book: Book) -> Progress { @slot.value.progress_in(book) }
 
 pub fn open(book: Book) {
-  if book.id == @progress.book.id { return }
-  show(progress_in(book))
-  save()
+  @slot.change(it => it.open_book = copy book.id)
+  if book.id != @progress.book.id { show(progress_in(book)) }
 }
 
 // After the last of the library's books comes the press's, and after that the press prints another.
 pub fn open_next() {
-  if books.find_where(book => book.id == @progress.book.id) is some(at) {
+  finished = copy @progress.book
+  if books.find_where(book => book.id == finished.id) is some(at) {
     open(books.get(at + 1) else @edition)
   } else {
-    if @progress.book.id == @edition.id {
-      @slot.change(it => it.edition = Edition.of(it.edition + 1) else 1)
-    }
-
+    @slot.change(it => it.move_on_from(finished))
     open(@edition)
   }
 
@@ -74,6 +70,7 @@ pub fn open_next() {
 }
 
 pub fn start_again() {
-  show(Progress(@progress.book))
-  save()
+  book = copy @progress.book
+  @slot.change(it => it.rub_out(book))
+  show(Progress(book))
 }

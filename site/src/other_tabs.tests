@@ -1,7 +1,7 @@
 // What a tab does to a save that it hasn't heard of yet, or that another version wrote.
 import json
 import test_tabs { BrowserTab, css, open_blank_tab }
-import ./playing { arrange, open_book }
+import ./playing { arrange, first_book, open_book, win_with }
 import ./rules/book { Book }
 import ./rules/library { books }
 import ./rules/press { print_edition }
@@ -113,4 +113,15 @@ test "whatever a tab has missed, it loses nothing that's saved, and shows the pl
   shown = now.progress_in(book_on_show(tab))
   folio = if shown.page is none { "Finished" } else { "Page {shown.lines.size + 1} of" }
   expect tab.has_text(css(".folio"), folio)
+}
+
+test "wins that couldn't be saved are saved with the next one that can be" {
+  set_time_limit(120s)
+  tab = open_with(save_in(books[0], 0))
+  tab.set_storage_full(true)
+  for text in first_book[..2] { win_with(tab, text) }
+  tab.set_storage_full(false)
+  win_with(tab, first_book[2])
+  tab.reload()
+  expect place(tab) == "Keep the Light, Page 4 of 4"
 }

@@ -21,12 +21,12 @@ Saved is Json
 fn Saved.lines_in(self, id: Str) -> List<SavedLine> { @bookmarks.get(id) else [] }
 
 pub fn Saved.progress_in(self, book: Book) -> Progress {
-  resume(book, @lines_in(book.id).map(line => Line {
-    words: parse(line.sentence) else [],
-    has_star: line.has_star,
-  }))
+  resume(book, @lines_in(book.id)
+    .map(line => Line { words: parse(line.sentence) else [], has_star: line.has_star }))
 }
 
+// Adds the lines that carry on from the saved place. The tab that asks may be behind, and if
+// another has gone further, or gone another way, there are none.
 pub fn Saved.keep(edit self, progress: Progress) {
   // No page that's been won is lost, in this book or any other, however stale `progress` is.
   spec id = progress.book.id
@@ -35,7 +35,31 @@ pub fn Saved.keep(edit self, progress: Progress) {
   claim every other, lines in old @bookmarks { other == id or @bookmarks.get(other) == lines }
   claim @edition == old @edition
 
+  // A win that follows from the saved place gets a line.
+  claim if (old self).progress_in(progress.book).lines.is_prefix_of(progress.lines) {
+    @lines_in(id).size == progress.lines.size
+  }
+
   @open_book = progress.book.id
-  @bookmarks[progress.book.id] =
-    progress.lines.map(line => SavedLine { sentence: spell(line.words), has_star: line.has_star })
+  place = @progress_in(progress.book).lines
+  added = progress.lines.strip_prefix(place) else return
+  @bookmarks[progress.book.id] = @lines_in(progress.book.id)[..place.size]
+    + added.map(line => SavedLine { sentence: spell(line.words), has_star: line.has_star })
+}
+
+// Puts the next edition on the shelf, if this book is the one that's there and it's finished.
+pub fn Saved.move_on_from(edit self, book: Book) {
+  // An edition can't be opened once it's left the shelf, so it never leaves half played.
+  claim (@edition != old @edition)
+    == (book.id == "edition-{old @edition}" and (old self).progress_in(book).page is none)
+  claim identical(self, Saved { ..old self, edition: @edition })
+
+  if book.id == "edition-{@edition}" and @progress_in(book).page is none {
+    @edition = Edition.of(@edition + 1) else 1
+  }
+}
+
+pub fn Saved.rub_out(edit self, book: Book) {
+  @open_book = book.id
+  @bookmarks[book.id] = []
 }
