@@ -1,6 +1,6 @@
-// What a tab does to a save that it hasn't heard of yet, or that another version wrote.
+// What a tab does with a save that another tab, or another version, has written.
 import json
-import test_tabs { BrowserTab, css, open_blank_tab }
+import test_tabs { BrowserTab, css, open_blank_tab, open_tab }
 import ./playing { arrange, first_book, open_book, win_with }
 import ./rules/book { Book }
 import ./rules/library { books }
@@ -124,4 +124,15 @@ test "wins that couldn't be saved are saved with the next one that can be" {
   win_with(tab, first_book[2])
   tab.reload()
   expect place(tab) == "Keep the Light, Page 4 of 4"
+}
+
+test "a reload comes back to an edition that another tab has taken off the shelf" {
+  set_time_limit(120s)
+  tab = open_with(save_in(print_edition(1), 5))
+  open_tab("/").click("Open the next book")
+  tab.click("Start this book again")
+  tab.click("Start again")
+  win_with(tab, spell(print_edition(1).drafts[0].answer))
+  tab.reload()
+  expect place(tab) == "Edition No. 1, Page 2 of 5"
 }
