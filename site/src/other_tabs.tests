@@ -136,3 +136,10 @@ test "a reload comes back to an edition that another tab has taken off the shelf
   tab.reload()
   expect place(tab) == "Edition No. 1, Page 2 of 5"
 }
+
+test "a visit begins at the place that was open, whichever edition is on the shelf" {
+  set_time_limit(120s)
+  book = each(books + [print_edition(1), print_edition(12), print_edition(1_000_000)])
+  tab = open_with(save_in(book, 2, edition: each(1, 12)))
+  expect place(tab) == "{book.title}, Page 3 of {book.drafts.size}"
+}
