@@ -19,9 +19,9 @@ var latest = @progress
 pub var sitting = 0
 
 fn last_opened() -> Book {
-  id = @slot.value.open_book
-  if id.starts_with("edition") { return @edition }
-  books.first_where(book => book.id == id) else books[0]
+  // This needn't be the edition on the shelf, since another tab may have moved on to the next.
+  if @slot.value.open_edition() is some(number) { return print_edition(number) }
+  books.first_where(book => book.id == @slot.value.open_book) else books[0]
 }
 
 fn show(take next: Progress) {

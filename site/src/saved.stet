@@ -18,6 +18,11 @@ pub data Saved {
 SavedLine is Json
 Saved is Json
 
+// The number of the open book, if it's one of the press's.
+pub fn Saved.open_edition(self) -> Edition? {
+  Edition.of(try @open_book.strip_prefix("edition-")?.to_int())
+}
+
 fn Saved.lines_in(self, id: Str) -> List<SavedLine> { @bookmarks.get(id) else [] }
 
 pub fn Saved.progress_in(self, book: Book) -> Progress {
