@@ -63,6 +63,18 @@ test "the tiles can't be moved during dinner" {
   expect tab.attribute(css(".tiles"), "inert") is not none
 }
 
+test "a tile that's pressed as the worm is called can't leave the page stuck" {
+  tab = open_tab("/")
+  tab.focus("Let the worm dine")
+  tab.finger_down("Move FALLS", 60.0, 40.0)
+  tab.press("enter")
+  wait(600ms)
+  tab.finger_move(css(".desk"), 20.0, 250.0)
+  tab.finger_up()
+  wait(10s)
+  expect tab.is_enabled(css(".actions .primary")) or tab.is_enabled("Shuffle")
+}
+
 test "each reading can be inspected, and a word that's an adjective in only one is spared" {
   tab = open_tab("/")
   win_with(tab, "THE STONE LIGHT FALLS")
