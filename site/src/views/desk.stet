@@ -45,6 +45,9 @@ pub view Desk(page: Page, nudge: Str, meals: Int, on.win: Line, on.turn) {
   live is_busy = @phase != :arranging or @board.holding is not none
   live eaten = @phase.eaten(@words)
 
+  // The worm judges the words that it was served, so no tile is in the air during dinner.
+  tested claim @phase == :arranging or @board.holding is none
+
   task keep_dining {
     restart on @phase
 

@@ -75,6 +75,27 @@ test "a tile that's pressed as the worm is called can't leave the page stuck" {
   expect tab.is_enabled(css(".actions .primary")) or tab.is_enabled("Shuffle")
 }
 
+test "the tiles stay as they were served, whichever is pressed as the worm is called" {
+  set_time_limit(120s)
+  (tile, is_finger) = (each("Move THE", "Move LIGHT", "Move STONE"), each(true, false))
+  tab = open_tab("/")
+  tab.point_at(tile, 60.0, 40.0)
+  if is_finger { tab.finger_down(tile, 60.0, 40.0) } else { tab.pointer_down() }
+  tab.press_in("Let the worm dine", "enter")
+  was_served = not tab.is_visible("Let the worm dine")
+  wait(600ms)
+  if is_finger {
+    tab.finger_move(css(".desk"), 740.0, 250.0)
+    tab.finger_up()
+  } else {
+    tab.point_at(css(".desk"), 740.0, 250.0)
+    tab.pointer_up()
+  }
+
+  // Either the dinner or the drag goes ahead, and never both.
+  expect was_served == (sentence(tab) == "THE LIGHT STONE FALLS")
+}
+
 test "each reading can be inspected, and a word that's an adjective in only one is spared" {
   tab = open_tab("/")
   win_with(tab, "THE STONE LIGHT FALLS")
