@@ -66,6 +66,8 @@ pub view Desk(page: Page, nudge: Str, meals: Int, on.win: Line, on.turn) {
   }
 
   fn begin_dinner() {
+    // Locking the tiles doesn't end a press that's begun, which could still become a drag.
+    if @board.is_pressed { return }
     enter(@phase.next(@words))
     if @is_won {
       on.win(Line { words: @words, has_star: @can_earn_star })
