@@ -149,6 +149,13 @@ test "a double click on one step doesn't begin another dinner" {
   expect tab.is_visible("Page 2 of 4") and tab.is_visible("Let the worm dine")
 }
 
+test "a double click on Skip still shows what the worm ate" {
+  tab = open_tab("/")
+  tab.click("Let the worm dine")
+  tab.double_click("Skip to the end")
+  expect speech(tab) == "Oh dear. I ate LIGHT, and I couldn't eat STONE."
+}
+
 test "a tile that's been tapped says how to put it down" {
   tab = open_tab("/")
   tab.click("Move LIGHT")
