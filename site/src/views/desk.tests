@@ -156,6 +156,22 @@ test "a double click on Skip still shows what the worm ate" {
   expect speech(tab) == "Oh dear. I ate LIGHT, and I couldn't eat STONE."
 }
 
+test "a double click takes one step, wherever the dinner has got to" {
+  set_time_limit(120s)
+  (text, last_step) = each(
+    ("THE STONE LIGHT FALLS", "Turn the page"),
+    ("THE LIGHT STONE FALLS", "Put the words back"),
+  )
+  tab = open_tab("/")
+  arrange(tab, text)
+  for step in ["Let the worm dine", "Skip to the end", last_step] {
+    expect tab.texts(css(".actions .primary")) == [step]
+    tab.double_click(step)
+  }
+
+  expect tab.texts(css(".actions .primary")) == ["Let the worm dine"]
+}
+
 test "a tile that's been tapped says how to put it down" {
   tab = open_tab("/")
   tab.click("Move LIGHT")
