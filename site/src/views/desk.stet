@@ -83,9 +83,11 @@ pub view Desk(page: Page, nudge: Str, meals: Int, on.win: Line, on.turn) {
   }
 
   fn go_on(is_repeat: Bool) {
+    // One button takes every step, so a double click would take the next one unseen.
+    if is_repeat { return }
+
     match @phase {
-      // A double click on "Turn the page" mustn't go on to spoil the next page's dinner.
-      :arranging => if not is_repeat { begin_dinner() }
+      :arranging => begin_dinner()
       :crawling(_) | :tasting(_) => enter(:dined)
       :dined if @is_won => on.turn()
       :dined => enter(:arranging)
