@@ -1,37 +1,20 @@
 // What a tab does with a save that another tab, or another version, has written.
 import json
-import test_tabs { BrowserTab, css, open_blank_tab, open_tab }
-import ./playing { arrange, first_book, open_book, win_with }
+import test_tabs { BrowserTab, css, open_tab }
+import ./playing { arrange, first_book, open_book, open_with, save_in, save_key, win_with }
 import ./rules/book { Book }
 import ./rules/library { books }
 import ./rules/press { print_edition }
 import ./rules/words { spell }
-import ./saved { Edition, Saved, SavedLine }
+import ./saved { Saved, SavedLine }
 
 with test_tabs
 
-const key = "adjective-eater"
-
-// A save in which this book is open, and its first few pages have been won.
-fn save_in(book: Book, pages: Int, edition: Edition = 1) -> Saved {
-  var saved = Saved { open_book: book.id, edition }
-  saved.bookmarks[book.id] =
-    book.drafts[..pages].map(draft => SavedLine { sentence: spell(draft.answer), has_star: true })
-  saved
-}
-
-fn open_with(saved: Saved) -> BrowserTab {
-  tab = open_blank_tab()
-  tab.store(:local, key, json.encode(saved))
-  tab.visit("/")
-  tab
-}
-
 fn miss(tab: BrowserTab, saved: Saved) {
-  tab.store(:local, key, json.encode(saved), is_heard: false)
+  tab.store(:local, save_key, json.encode(saved), is_heard: false)
 }
 
-fn stored(tab: BrowserTab) -> Saved { json.decode<Saved>(tab.stored(:local, key) else "") }
+fn stored(tab: BrowserTab) -> Saved { json.decode<Saved>(tab.stored(:local, save_key) else "") }
 
 fn place(tab: BrowserTab) -> Text { tab.texts(css(".margin h2, .folio")).join(", ") }
 

@@ -1,5 +1,6 @@
 import test_tabs { css, open_tab, role }
-import ../playing { arrange, win_with }
+import ../playing { arrange, open_with, save_in, win_with }
+import ../rules/press { print_edition }
 
 with test_tabs
 
@@ -27,4 +28,12 @@ test "words that aren't a sentence have no readings or tree, and the worm says w
   expect tab.texts(css(".stump .bud .long")) == ["determiner", "adjective", "noun", "verb"]
   expect tab.texts(css(".speech"))
     == ["That's no sentence. It stops while I'm still waiting for the verb's object."]
+}
+
+test "a reading of seven long words can be read on a phone" {
+  set_time_limit(120s)
+  tab = open_with(save_in(print_edition(203), 4))
+  tab.resize(360, 800)
+  arrange(tab, "THE SECRET TURNS HOLLOW EMPTY SILVER STILL")
+  expect not tab.overflows_horizontally(css(".cell"))
 }
