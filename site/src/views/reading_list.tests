@@ -1,6 +1,7 @@
-import test_tabs { css, open_tab, role }
+import test_tabs { css, open_tab, role, wait }
 import ../playing { arrange, open_with, save_in, win_with }
 import ../rules/press { print_edition }
+import ../rules/words { spell }
 
 with test_tabs
 
@@ -36,4 +37,17 @@ test "a reading of seven long words can be read on a phone" {
   tab.resize(360, 800)
   arrange(tab, "THE SECRET TURNS HOLLOW EMPTY SILVER STILL")
   expect not tab.overflows_horizontally(css(".cell"))
+}
+
+// These are among the longest rows that the press deals.
+test "every word fits its tile and its place in a reading, at any width" {
+  set_time_limit(120s)
+  book = print_edition(each(3, 51, 203))
+  tab = open_with(save_in(book, 4))
+  arrange(tab, spell(book.drafts[4].answer))
+  for width in [320, 360, 390, 600, 670, 700, 790, 1000, 1100, 1280] {
+    tab.resize(width, 800)
+    wait(1s)
+    expect not tab.overflows_horizontally(css("html, .tile, .cell"))
+  }
 }
