@@ -32,5 +32,5 @@ h3 small { margin-left: 0.4em; color: var(--faded-ink); font-size: 0.95rem; font
 
 @container row (width < 40rem) {
   .cell { border-inline-width: 2px; font-size: 11px; }
-  .cell b { display: block; font-size: 11px; }
+  .cell b { display: block; font-size: min(11px, 100cqw / var(--letters) * 1.35); }
 }
