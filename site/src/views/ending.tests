@@ -1,5 +1,6 @@
 import test_tabs { BrowserTab, css, open_tab }
-import ../playing { dine_on, first_book, sentence, win_with }
+import ../playing { dine_on, first_book, open_with, save_in, sentence, win_with }
+import ../rules/library { books }
 
 with test_tabs
 
@@ -38,4 +39,12 @@ test "a book is only started again if the player confirms it" {
   tab.click("Start again")
   tab.reload()
   expect sentence(tab) == "THE LIGHT STONE FALLS"
+}
+
+test "the keyboard goes to the top of the new page, whichever way the ending is left" {
+  tab = open_with(save_in(books[0], 4))
+  button = each("Open the next book", "Start this book again")
+  tab.press_in(button, "enter")
+  if button == "Start this book again" { tab.press_in("Start again", "enter") }
+  expect tab.has_text(css(".folio"), "Page 1 of") and tab.is_focused(css(".folio"))
 }
