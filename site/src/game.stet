@@ -73,4 +73,5 @@ pub fn start_again() {
   book = copy @progress.book
   @slot.change(it => it.rub_out(book))
   show(Progress(book))
+  Window.focus("folio")
 }
