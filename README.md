@@ -14,13 +14,21 @@ It's written in Stet, whose pages are experimental, and it has only been tried i
     stet test           # runs the tests, many of them in Chromium
     stet release        # writes the site to site/dist
 
+## Questions for the owner
+
+The brief settles none of these. Please decide them before a release.
+
+1. **Should a reload forgive a hint?** The margin offers a star for a win with no hint and no spoiled dinner. But a player can hint out the whole answer, reload and win the star, and the same reload loses their order of the tiles. The alternative is to save the page in progress, in a new field. On a phone the margin's line is hidden, so nothing says that a hint costs the star. The Rules dialog could.
+2. **Should a finished edition stay on the shelf?** "Open the next book" replaces it without asking. Its poem and its stars stay in the browser, but the shelf can't open it again. The alternative is to list the back numbers, or to ask first.
+3. **Will the dictionary ever change?** An edition is printed again from its number, so one new adjective reprints nearly all of them, and players lose their places. A test notices, but can't prevent it. The alternative is to save an edition's pages along with its place, or to give the press a fixed list of words.
+
 ## The rules that it keeps
 
 | Rule | How we know |
 |-|-|
 | The readings that are found are all the valid ones, once each, and no others. | Proved, in `grammar.stet`. "Valid" means accepted by that file's `step`. That `step` is the grammar that the Rules dialog describes is only tested, against a separate model, with every word at every stage of a sentence. |
 | The worm eats a word exactly when the words have a reading, and it's an adjective in every one. | Proved, in `worm.stet`. So is that it never eats a word that can't be an adjective. |
-| The words that are marked as eaten by the end of dinner are just those that don't survive. | Proved, in `dinner.stet`. So is that no survivor is marked along the way, and that the worm stops at each word that it eats, unless the player skips ahead. Drawing the marks is only tested. |
+| The words that are marked as eaten by the end of dinner are just those that don't survive. | Proved, in `dinner.stet`. So is that no survivor is marked along the way, and that the worm never passes a word that it eats without stopping, unless the player skips ahead. That it ever gets to the end, and drawing the marks, are only tested. |
 | A tree has every word once, in order. | Proved, in `structure.stet`. That every reading has a tree, with the phrases that the Rules dialog describes, is only tested, for every row of up to eight jobs that the grammar accepts. |
 | A page's words are all different, and every tile is used exactly once. | Proved of every page and arrangement, in `page.stet` and `arrangement.stet`. So is that a move puts its word in place and keeps the others in order, and that following the answer always puts more of the opening right, until all of it is. |
 | A page's tiles are the last page's survivors and its own new words. | Proved, in `book.stet`. |
@@ -29,6 +37,8 @@ It's written in Stet, whose pages are experimental, and it has only been tried i
 | Each page has an arrangement that saves and loses the required words, whichever winning sentences came before it. | Checked whenever a book is bound: by the build for the written books, and as the page runs for an edition. It's proved, in `draft.stet` and `book.stet`, that no book can exist without passing, that passing covers every way of winning, and that turning a page can't panic, short of running out of stack. |
 | An edition has five pages. | Proved of any edition that the press hands over, in `press.stet`. It deals again until it has a whole book that passes the check above. That it ever stops is only tested, for the first 40 editions and for generated numbers. |
 | A saved place is played again, up to its first line that doesn't win. | Proved, in `book.stet`. Writing it to the browser and reading it back are only tested. |
+| Saving a win never loses a page that was won, in any book, even from a tab that's behind. An edition leaves the shelf only when it's finished. | Proved of `keep` and `move_on_from`, in `saved.stet`. So is that a win that follows from the saved place adds a line. What that line says, and that nothing but starting again changes a place in any other way, are only tested. Two tabs that save within a few milliseconds can still lose one change. |
+| The tiles don't move during dinner. | Only tested. A claim in `desk.stet` is checked after every event of every page test. |
 | A new version keeps the players' places. | Only tested. `site/src/golden/` pins the dictionary, the written books and 24 editions, so a change to any of them fails a test. |
 
 The claims are about calls that return, and none is about what's drawn or about what a view passes to the rules. These are only tested: the drawing of the trees, the list of readings, the worm's remarks, the Hint button, that a page doesn't begin solved, stars, and the phone's layout. Tests check which sound is chosen, and not how it sounds. Nothing checks that the dictionary is good English, or that the press's pages are hard.
@@ -38,9 +48,10 @@ The claims are about calls that return, and none is about what's drawn or about 
 - Words that aren't a sentence have no readings, and the worm won't dine on them. It says where the grammar got stuck.
 - The grammar knows agreement, but not meaning. It has no commands, questions or conjunctions, and the dictionary gives only a word's commoner jobs.
 - Survivors are carried from page to page within a book, and each book starts afresh. A few words are neither precious nor unwanted, and follow you only if you spare them.
+- A double click takes one step of a dinner, and not two.
 - A page earns a star if it's won with no hint and no spoiled dinner.
 - Your place in each book is kept in the browser, from the moment that a winning dinner begins. A page in progress isn't kept. So a reload, or opening another book and coming back, resets its tiles and forgives both its hints and its spoiled dinners. Once a page is won, its star or the lack of one is kept.
-- An edition is printed again from its number each time. Adding, moving or changing a word in the dictionary, or changing the grammar or the press, may reprint it, and a place in it then falls back to its last line that still wins.
+- An edition is printed again from its number each time. Adding, moving or changing a word in the dictionary, or changing the grammar or the press, may reprint it, and a place in it then falls back to its last line that still wins. The later lines stay saved until the player wins a page of that book, so going back to the old version restores them.
 
 ## The code
 
