@@ -20,7 +20,6 @@ The brief settles none of these. Please decide them before a release.
 
 1. **Should a reload forgive a hint?** The margin offers a star for a win with no hint and no spoiled dinner. But a player can hint out the whole answer, reload and win the star, and the same reload loses their order of the tiles. The alternative is to save the page in progress, in a new field. On a phone the margin's line is hidden, so nothing says that a hint costs the star. The Rules dialog could.
 2. **Should a finished edition stay on the shelf?** "Open the next book" replaces it without asking. Its poem and its stars stay in the browser, but the shelf can't open it again. The alternative is to list the back numbers, or to ask first.
-3. **Will the dictionary ever change?** An edition is printed again from its number, so one new adjective reprints nearly all of them, and players lose their places. A test notices, but can't prevent it. The alternative is to save an edition's pages along with its place, or to give the press a fixed list of words.
 
 ## The rules that it keeps
 
@@ -39,7 +38,7 @@ The brief settles none of these. Please decide them before a release.
 | A saved place is played again, up to its first line that doesn't win. | Proved, in `book.stet`. Writing it to the browser and reading it back are only tested. |
 | Saving a win never loses a page that was won, in any book, even from a tab that's behind. An edition leaves the shelf only when it's finished. | Proved of `keep` and `move_on_from`, in `saved.stet`. So is that a win that follows from the saved place adds a line. What that line says, and that nothing but starting again changes a place in any other way, are only tested. Two tabs that save within a few milliseconds can still lose one change. |
 | The tiles don't move during dinner. | Only tested. A claim in `desk.stet` is checked after every event of every page test. |
-| A new version keeps the players' places. | Only tested. `site/src/golden/` pins the dictionary, the written books and 24 editions, so a change to any of them fails a test. |
+| An edition, once printed, is the same book for good, and no later version may cost a player a page that they've won. The dictionary may change, but only in a way that keeps this. | Only tested. `site/src/golden/` pins the dictionary, the written books and 24 editions, so a change to any of them fails a test. |
 
 The claims are about calls that return, and none is about what's drawn or about what a view passes to the rules. These are only tested: the drawing of the trees, the list of readings, the worm's remarks, the Hint button, that a page doesn't begin solved, stars, and the phone's layout. Tests check which sound is chosen, and not how it sounds. Nothing checks that the dictionary is good English, or that the press's pages are hard.
 
@@ -51,7 +50,8 @@ The claims are about calls that return, and none is about what's drawn or about 
 - A double click takes one step of a dinner, and not two.
 - A page earns a star if it's won with no hint and no spoiled dinner.
 - Your place in each book is kept in the browser, from the moment that a winning dinner begins. A page in progress isn't kept. So a reload, or opening another book and coming back, resets its tiles and forgives both its hints and its spoiled dinners. Once a page is won, its star or the lack of one is kept.
-- An edition is printed again from its number each time. Adding, moving or changing a word in the dictionary, or changing the grammar or the press, may reprint it, and a place in it then falls back to its last line that still wins. The later lines stay saved until the player wins a page of that book, so going back to the old version restores them.
+- An edition is printed again from its number each time. So whoever changes the dictionary, the grammar or the press has to see that every number still prints the same book.
+- If a saved line doesn't win its page, the place falls back to the last line that does. The later lines stay saved until the player wins a page of that book.
 
 ## The code
 
