@@ -20,6 +20,14 @@ pub fn arrange(tab: BrowserTab, text: Str) {
 
 pub fn speech(tab: BrowserTab) -> Text { tab.texts(css(".speech")).join("") }
 
+// Whether each page of the poem has its star.
+pub fn stars(tab: BrowserTab) -> List<Bool> {
+  List.filled_by(
+    tab.count(css(".poem li")),
+    at => tab.name_of(css(".poem li:nth-child({at + 1}) .star")) == "Star",
+  )
+}
+
 pub fn dine_on(tab: BrowserTab, text: Str) {
   arrange(tab, text)
   tab.click("Let the worm dine")

@@ -1,6 +1,6 @@
-// When a page earns its star, and what forgives a hint or a spoiled dinner.
-import test_tabs { BrowserTab, css, open_tab }
-import ./playing { dine_on, open_book, sentence, win_with }
+// When a page earns its star, and what comes back of a page in progress.
+import test_tabs { BrowserTab, css, open_tab, wait }
+import ./playing { arrange, dine_on, first_book, open_book, sentence, stars, win_with }
 
 with test_tabs
 
@@ -24,21 +24,22 @@ fn star_for_first_page(tab: BrowserTab) -> Text {
   tab.name_of(css(".so-far .star"))
 }
 
-test "a reload forgives a hint or a spoiled dinner" {
+test "a reload doesn't forgive a hint or a spoiled dinner" {
   set_time_limit(120s)
   tab = slip_on_first_page(each(Slip.hint, :spoiled_dinner))
   tab.reload()
-  expect star_for_first_page(tab) == "Star"
+  expect star_for_first_page(tab) == "No star"
 }
 
-test "opening another book and coming back forgives them too, and resets the tiles" {
+test "opening another book and coming back doesn't forgive them, or undo a shuffle" {
   set_time_limit(120s)
   tab = slip_on_first_page(each(Slip.hint, :spoiled_dinner))
   tab.click("Shuffle")
+  shuffled = sentence(tab)
   open_book(tab, "The Garden Path")
   open_book(tab, "Keep the Light")
-  expect sentence(tab) == "THE LIGHT STONE FALLS"
-  expect star_for_first_page(tab) == "Star"
+  expect sentence(tab) == shuffled
+  expect star_for_first_page(tab) == "No star"
 }
 
 test "the rules, the shelf and another tab's play in another book forgive nothing" {
@@ -66,4 +67,68 @@ test "a slip costs only its own page's star, and a reload doesn't give that back
   tab.reload()
   expect tab.name_of(css(".so-far li:first-child .star")) == "No star"
   expect tab.name_of(css(".so-far li:last-child .star")) == "Star"
+}
+
+test "a page that was solved by hints comes back solved, and without its star" {
+  set_time_limit(120s)
+  tab = open_tab("/")
+  tab.click("Hint")
+  tab.click("Hint")
+  tab.reload()
+  expect sentence(tab) == "THE STONE LIGHT FALLS"
+  expect tab.texts(css(".hint")) == ["This arrangement works."]
+  win_with(tab, "THE STONE LIGHT FALLS")
+  win_with(tab, "THE COLD LIGHT FALLS FAST")
+  expect stars(tab) == [false, true]
+}
+
+test "the player's own order comes back after another book and a reload, and costs nothing" {
+  set_time_limit(120s)
+  tab = open_tab("/")
+  arrange(tab, "FALLS THE STONE LIGHT")
+  open_book(tab, "The Garden Path")
+  open_book(tab, "Keep the Light")
+  tab.reload()
+  expect sentence(tab) == "FALLS THE STONE LIGHT"
+  expect star_for_first_page(tab) == "Star"
+}
+
+test "a reload during a spoiled dinner comes back to the served order, uneaten" {
+  set_time_limit(120s)
+  tab = open_tab("/")
+  win_with(tab, "THE STONE LIGHT FALLS")
+  arrange(tab, "THE FAST COLD LIGHT FALLS")
+  tab.click("Let the worm dine")
+  wait(1s)
+  expect tab.texts(css(".remains del")) == ["FAST"] and tab.is_visible("Skip to the end")
+  tab.reload()
+  expect sentence(tab) == "THE FAST COLD LIGHT FALLS" and tab.count(css(".remains")) == 0
+  win_with(tab, "THE COLD LIGHT FALLS FAST")
+  expect stars(tab) == [true, false]
+}
+
+test "hints carry on after a reload, and starting the book again gives the star back" {
+  set_time_limit(120s)
+  tab = open_tab("/")
+  tab.click("Hint")
+  tab.reload()
+  expect tab.has_text(css(".hint"), "An adjective goes just before the noun")
+  expect sentence(tab) == "THE LIGHT STONE FALLS"
+  tab.click("Hint")
+  expect sentence(tab) == "THE STONE LIGHT FALLS"
+  for text in first_book { win_with(tab, text) }
+  tab.click("Start this book again")
+  tab.click("Start again")
+  expect sentence(tab) == "THE LIGHT STONE FALLS" and tab.texts(css(".hint")).join("") == ""
+  expect star_for_first_page(tab) == "Star"
+}
+
+test "a hint in one tab costs the star in another, but only on that page" {
+  set_time_limit(120s)
+  first = open_tab("/")
+  second = open_tab("/")
+  first.click("Hint")
+  win_with(second, "THE STONE LIGHT FALLS")
+  win_with(second, "THE COLD LIGHT FALLS FAST")
+  expect stars(second) == [false, true]
 }
