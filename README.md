@@ -18,8 +18,7 @@ It's written in Stet, whose pages are experimental, and it has only been tried i
 
 The brief settles none of these. Please decide them before a release.
 
-1. **Should a reload forgive a hint?** The margin offers a star for a win with no hint and no spoiled dinner. But a player can hint out the whole answer, reload and win the star, and the same reload loses their order of the tiles. The alternative is to save the page in progress, in a new field. On a phone the margin's line is hidden, so nothing says that a hint costs the star. The Rules dialog could.
-2. **Should a finished edition stay on the shelf?** "Open the next book" replaces it without asking. Its poem and its stars stay in the browser, but the shelf can't open it again. The alternative is to list the back numbers, or to ask first.
+1. **Should a finished edition stay on the shelf?** "Open the next book" replaces it without asking. Its poem and its stars stay in the browser, but the shelf can't open it again. The alternative is to list the back numbers, or to ask first.
 
 ## The rules that it keeps
 
@@ -48,8 +47,10 @@ The claims are about calls that return, and none is about what's drawn or about 
 - The grammar knows agreement, but not meaning. It has no commands, questions or conjunctions, and the dictionary gives only a word's commoner jobs.
 - Survivors are carried from page to page within a book, and each book starts afresh. A few words are neither precious nor unwanted, and follow you only if you spare them.
 - A double click takes one step of a dinner, and not two.
-- A page earns a star if it's won with no hint and no spoiled dinner.
-- Your place in each book is kept in the browser, from the moment that a winning dinner begins. A page in progress isn't kept. So a reload, or opening another book and coming back, resets its tiles and forgives both its hints and its spoiled dinners. Once a page is won, its star or the lack of one is kept.
+- A page earns a star if it's won with no hint and no spoiled dinner. The star is lost, and that's saved, as soon as a hint is given or a spoiled dinner begins. Moving and shuffling cost nothing. Every new page has its star to be had, and so does every page of a book that's started again.
+- Your place in each book is kept in the browser, from the moment that a winning dinner begins. So is its page in progress: the order of the tiles, the hints and the star. A reload during a spoiled dinner comes back to the served order, uneaten.
+- Two tabs on one page share its star and its hints, but neither moves the other's tiles. A reload opens the book that was last opened or played in any tab, with the order that was saved last. A tab that's on an earlier page changes nothing about the later one.
+- A saved order that isn't exactly the page's tiles is laid out afresh. The hints and the star stay as they were.
 - An edition is printed again from its number each time. So whoever changes the dictionary, the grammar or the press has to see that every number still prints the same book.
 - If a saved line doesn't win its page, the place falls back to the last line that does. The later lines stay saved until the player wins a page of that book.
 

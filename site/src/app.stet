@@ -39,8 +39,10 @@ view Page() {
           <Desk
             key={game.sitting}
             page={page}
+            attempt={game.attempt}
             nudge={game.progress.book.drafts[game.progress.lines.size].nudge}
             meals={game.progress.meals()}
+            on.play={game.record(value)}
             on.win={game.win(value)}
             on.turn={game.turn_page()}
           />

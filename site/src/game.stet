@@ -1,8 +1,10 @@
 // The book that's open, and the player's place in each of the others.
 import storage
+import ./attempt { Attempt, Play }
 import ./rules/book { Book, Line, Progress }
 import ./rules/library { books }
 import ./rules/press { print_edition }
+import ./rules/words { Word }
 import ./saved { Saved }
 
 live slot = storage.slot("adjective-eater", Saved {}, on.outside_change: catch_up())
@@ -14,6 +16,12 @@ pub var progress = @slot.value.progress_in(last_opened())
 
 // This is a page ahead of `progress` from when the page is won until it's turned.
 var latest = @progress
+
+// The save forgets an attempt once it has won, but it stays on show until the page is turned.
+var winning_attempt: Attempt? = none
+
+// This follows the save, so that a hint or a spoiled dinner in any tab counts in all of them.
+pub live attempt = @winning_attempt else @slot.value.attempt_at(@progress)
 
 // Counts the pages that have been laid out, so that each one gets a fresh desk.
 pub var sitting = 0
@@ -27,6 +35,7 @@ fn last_opened() -> Book {
 fn show(take next: Progress) {
   @latest = next
   @progress = next
+  @winning_attempt = none
   @sitting += 1
 }
 
@@ -36,12 +45,22 @@ fn catch_up() {
   if theirs.lines != @latest.lines { show(theirs) }
 }
 
-pub fn win(line: Line) {
+pub fn record(play: Play) {
+  place = copy @progress
+  @slot.change(it => it.record(place, play))
+}
+
+pub fn win(words: [Word]) {
   // If there's a save that this tab hasn't heard of, it has to catch up before it moves on.
+  served_at = @sitting
   @slot.read_again()
-  if not @latest.turn(line) { return }
+  if not @latest.turn(Line { words, has_star: @attempt.can_earn_star() }) { return }
+  @winning_attempt = @attempt
   reached = @latest
   @slot.change(it => it.keep(reached))
+
+  // If catching up cleared the desk, there's no dinner left to watch.
+  if @sitting != served_at { show(@latest) }
 }
 
 pub fn turn_page() {

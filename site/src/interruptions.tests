@@ -1,4 +1,5 @@
 // Two tabs play Keep the Light in any order, and are compared with a plain model after each step.
+import random
 import test_tabs { BrowserTab, css, open_tab }
 import ./playing { dine_on, first_book, open_book, open_with, save_in, sentence, stars, win_with }
 import ./rules/library { books }
@@ -9,12 +10,11 @@ const losing_sentences: List<Text> = [
   "THE LIGHT STONE FALLS",
   "THE FAST COLD LIGHT FALLS",
   "GOLD STARS LIGHT THE FALLS FAST",
-  "THE NEAR DARK STARS LIGHT FALLS",
+  "NEAR DARK STARS LIGHT THE FALLS",
 ]
 
 type Step = shuffle | hint | spoil_dinner | win | reload | visit_another_book
 type Who = first | second
-type Steps = List<(Who, Step)> where it.size <= 10
 
 // `order` is the one that was last made in either tab.
 data Model { stars: List<Bool>, order: Text, has_hint: Bool = false, has_slipped: Bool = false }
@@ -59,17 +59,23 @@ fn take_step(tab: BrowserTab, step: Step, edit model: Model) {
   }
 }
 
-test "no reload, book or tab changes a page's order, its hints or its star" (
-  begins_on_last_page: Bool,
-  steps: Steps,
-) {
+// Each tab takes each step once. A run needs Chromium, and so is too slow for generated inputs.
+fn deal_steps(seed: Int) -> List<(Who, Step)> {
+  var steps = Who.all.flat_map(who => Step.all.map(step => (who, step)))
+  var dice = random.new(seed)
+  dice.shuffle(edit steps)
+  steps
+}
+
+test "no reload, book or tab changes a page's order, its hints or its star" {
   set_time_limit(120s)
-  pages = if begins_on_last_page { 3 } else { 0 }
+  seed = each(0..8)
+  pages = seed % 4
   tabs = [open_with(save_in(books[0], pages)), open_tab("/")]
   var model = Model { stars: List.filled(pages, true), order: sentence(tabs[0]) }
 
   // The last win shows whether the star was still to be had.
-  for (who, step) in steps + [(Who.first, Step.reload), (Who.second, Step.win)] {
+  for (who, step) in deal_steps(seed) + [(Who.first, Step.reload), (Who.second, Step.win)] {
     (tab, other) = (tabs[Int(who)], tabs[1 - Int(who)])
     others_order = sentence(other)
     take_step(tab, step, edit model)

@@ -1,7 +1,10 @@
 // What a tab does with a save that another tab, or another version, has written.
 import json
 import test_tabs { BrowserTab, css, open_tab }
-import ./playing { arrange, first_book, open_book, open_with, save_in, save_key, win_with }
+import ./attempt { Attempt }
+import ./playing {
+  arrange, dine_on, first_book, open_book, open_with, save_in, save_key, sentence, stars, win_with,
+}
 import ./rules/book { Book }
 import ./rules/library { books }
 import ./rules/press { print_edition }
@@ -20,8 +23,8 @@ fn place(tab: BrowserTab) -> Text { tab.texts(css(".margin h2, .folio")).join(",
 
 test "winning an old page doesn't undo the pages that another tab has won" {
   tab = open_with(save_in(books[0], 0))
-  miss(tab, save_in(books[0], 3))
   arrange(tab, "THE STONE LIGHT FALLS")
+  miss(tab, save_in(books[0], 3))
   tab.click("Let the worm dine")
   tab.reload()
   expect place(tab) == "Keep the Light, Page 4 of 4"
@@ -52,20 +55,20 @@ test "opening a book doesn't rub out lines that only another version can read" {
   expect stored(tab).bookmarks == saved.bookmarks
 }
 
-type Step = play_on | open_written_book | open_edition
+type Step = play_on | shuffle | open_written_book | open_edition
 
 // Plays on by winning the page, or by opening the next book if this one is finished.
 fn take_step(tab: BrowserTab, step: Step, book: Book, pages: Int) {
   match step {
     :play_on if pages == book.drafts.size => tab.click("Open the next book")
     :play_on => {
-      arrange(tab, spell(book.drafts[pages].answer))
       tab.click("Let the worm dine")
       if tab.is_visible("Skip to the end") {
         tab.click("Skip to the end")
         tab.click("Turn the page")
       }
     }
+    :shuffle => tab.click("Shuffle")
     :open_written_book => open_book(tab, "The Garden Path")
     :open_edition => open_book(tab, "Edition No.")
   }
@@ -84,9 +87,16 @@ test "whatever a tab has missed, it loses nothing that's saved, and shows the pl
   missed.bookmarks[other.id] = save_in(other, won).bookmarks[other.id]
   missed.open_book = other.id
 
+  step = each(Step.all.filter(it => it != :shuffle or pages < book.drafts.size))
   tab = open_with(save_in(book, pages))
+
+  // Moving a tile makes a tab catch up, so the winning order is made first.
+  if step == :play_on and book.drafts.get(pages) is some(draft) {
+    arrange(tab, spell(draft.answer))
+  }
+
   miss(tab, missed)
-  take_step(tab, each(Step.all), book, pages)
+  take_step(tab, step, book, pages)
   now = stored(tab)
   for id, lines in missed.bookmarks { expect now.bookmarks[id].strip_prefix(lines) is not none }
 
@@ -125,4 +135,97 @@ test "a visit begins at the place that was open, whichever edition is on the she
   book = each(books + [print_edition(1), print_edition(12), print_edition(1_000_000)])
   tab = open_with(save_in(book, 2, edition: each(1, 12)))
   expect place(tab) == "{book.title}, Page 3 of {book.drafts.size}"
+}
+
+// A save of Keep the Light, in which this is the page in progress.
+fn save_with(attempt: Attempt) -> Saved {
+  var saved = save_in(books[0], attempt.pages_won)
+  saved.attempts["light"] = attempt
+  saved
+}
+
+test "a star that another tab has lost is lost here, even if this tab hasn't heard" {
+  set_time_limit(120s)
+  tab = open_with(save_in(books[0], 0))
+  arrange(tab, "THE STONE LIGHT FALLS")
+  lost = each(Attempt { pages_won: 0, given: 0 }, Attempt { pages_won: 0, is_spoiled: true })
+  miss(tab, save_with(lost))
+  if each(true, false) { tab.click("Shuffle") }
+  win_with(tab, "THE STONE LIGHT FALLS")
+  expect stars(tab) == [false] and not stored(tab).bookmarks["light"][0].has_star
+}
+
+test "a tab that's still on an earlier page changes nothing about the later one" {
+  set_time_limit(120s)
+  tab = open_with(save_in(books[0], 0))
+  button = each("Shuffle", "Hint", "Let the worm dine")
+  if button == "Let the worm dine" and each(true, false) { arrange(tab, "THE STONE LIGHT FALLS") }
+  later = save_with(Attempt { pages_won: 1, order: "COLD FAST FALLS LIGHT THE" })
+  miss(tab, later)
+  tab.click(button)
+  expect stored(tab) == later
+  expect sentence(tab) == "COLD FAST FALLS LIGHT THE" and tab.texts(css(".hint")).join("") == ""
+}
+
+test "a winning dinner keeps its own hint while another tab plays the next page" {
+  set_time_limit(120s)
+  (first, second) = (open_tab("/"), open_tab("/"))
+  first.click("Hint")
+  dine_on(first, "THE STONE LIGHT FALLS")
+  arrange(second, "COLD FAST FALLS LIGHT THE")
+  expect first.texts(css(".hint")) == ["This arrangement works."]
+  expect sentence(first) == "THE STONE LIGHT FALLS"
+  first.click("Turn the page")
+  expect sentence(first) == "COLD FAST FALLS LIGHT THE"
+  win_with(first, "THE COLD LIGHT FALLS FAST")
+  expect stars(first) == [false, true]
+}
+
+test "a win still counts in a tab that missed the book being started again and played up to it" {
+  tab = open_with(save_in(books[0], 1))
+  arrange(tab, "THE COLD LIGHT FALLS FAST")
+  var replayed = save_in(books[0], 1)
+  replayed.bookmarks["light"][0].has_star = false
+  miss(tab, replayed)
+  tab.click("Let the worm dine")
+  expect place(tab) == "Keep the Light, Page 3 of 4" and stars(tab) == [false, true]
+}
+
+test "a reload comes back to the book that was last played, though another tab opened another" {
+  tab = open_tab("/")
+  open_book(open_tab("/"), "The Garden Path")
+  tab.click("Let the worm dine")
+  tab.reload()
+  expect place(tab) == "Keep the Light, Page 1 of 4"
+}
+
+test "an order that isn't just the page's tiles is laid out afresh, and its star stays lost" {
+  set_time_limit(120s)
+  (order, given) = each(
+    ("COLD FAST FALLS LIGHT", 0),
+    ("COLD FAST FALLS LIGHT LIGHT", 6),
+    ("COLD FAST FALLS LIGHT THE STONE", -1),
+    ("COLD FAST FALLS LIGHT THE ZEBRA", 0),
+  )
+  tab = open_with(save_with(Attempt { pages_won: 1, order, given }))
+  expect sentence(tab) == "THE LIGHT FALLS FAST COLD"
+  expect tab.has_text(css(".hint"), "(Another hint will move a word.)")
+  win_with(tab, "THE COLD LIGHT FALLS FAST")
+  expect stars(tab) == [true, false]
+}
+
+test "a hint that couldn't be saved still works, and still costs the star" {
+  set_time_limit(120s)
+  tab = open_with(save_in(books[0], 0))
+  tab.set_storage_full(true)
+  tab.click("Hint")
+  if each(true, false) {
+    tab.set_storage_full(false)
+    open_tab("/").click("Shuffle")
+  }
+
+  tab.click("Hint")
+  expect sentence(tab) == "THE STONE LIGHT FALLS"
+  win_with(tab, "THE STONE LIGHT FALLS")
+  expect stars(tab) == [false]
 }

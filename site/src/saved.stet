@@ -1,6 +1,7 @@
 // What's kept in the browser. Lines are kept as text, and are played again when a book is opened,
 // so nothing that's saved can put the game in a state that the rules wouldn't reach.
 import json { Json }
+import ./attempt { Attempt, Play }
 import ./rules/book { Book, Line, Progress, resume }
 import ./rules/words { parse, spell }
 
@@ -8,11 +9,13 @@ pub data SavedLine { sentence: Text, has_star: Bool }
 
 pub type Edition = Int where 1 <= it <= 1_000_000
 
-// `edition` is the number of the press's book that's on the shelf.
+// `edition` is the number of the press's book that's on the shelf. `bookmarks` has the pages that
+// have been won and `attempts` the page in progress, each by its book's id.
 pub data Saved {
   open_book: Text = "",
   edition: Edition = 1,
   bookmarks: Map<Text, List<SavedLine>> = Map(),
+  attempts: Map<Text, Attempt> = Map(),
 }
 
 SavedLine is Json
@@ -30,6 +33,37 @@ pub fn Saved.progress_in(self, book: Book) -> Progress {
     .map(line => Line { words: parse(line.sentence) else [], has_star: line.has_star }))
 }
 
+// What's been done on the page that `progress` has reached.
+pub fn Saved.attempt_at(self, progress: Progress) -> Attempt {
+  pages_won = progress.lines.size
+  if @attempts.get(progress.book.id) is some(kept) and kept.pages_won == pages_won { return kept }
+  Attempt { pages_won }
+}
+
+// Adds to the page in progress, unless the tab that asks is on some other page of the book.
+pub fn Saved.record(edit self, progress: Progress, play: Play) {
+  spec is_at_place = (old self).progress_in(progress.book).lines == progress.lines
+  spec could_earn_star = (old self).attempt_at(progress).can_earn_star()
+  claim if is_at_place {
+    @attempt_at(progress).order == spell(play.order)
+      and @attempt_at(progress).can_earn_star() == (could_earn_star and play.deed == :rearranged)
+  } else {
+    @attempts == old @attempts
+  }
+
+  // No won page is touched, and nor is any other book.
+  claim @bookmarks == old @bookmarks and @edition == old @edition
+  claim every other: Text {
+    other == progress.book.id or @attempts.get(other) == (old @attempts).get(other)
+  }
+
+  @open_book = progress.book.id
+  if @progress_in(progress.book).lines != progress.lines { return }
+  var attempt = @attempt_at(progress)
+  attempt.add(play)
+  @attempts[progress.book.id] = attempt
+}
+
 // Adds the lines that carry on from the saved place. The tab that asks may be behind, and if
 // another has gone further, or gone another way, there are none.
 pub fn Saved.keep(edit self, progress: Progress) {
@@ -45,11 +79,31 @@ pub fn Saved.keep(edit self, progress: Progress) {
     @lines_in(id).size == progress.lines.size
   }
 
+  // The page in progress is saved with a star only if no tab has lost it, and is forgotten only
+  // when it's won.
+  spec reached = (old self).progress_in(progress.book)
+  claim if reached.lines.is_prefix_of(progress.lines) and progress.lines.get(won) is some(line) {
+    @lines_in(id)[won].has_star
+        == (line.has_star and (old self).attempt_at(reached).can_earn_star())
+      and not @attempts.has(id)
+  } else {
+    @attempts == old @attempts
+  }
+
+  claim every other: Text {
+    other == id or @attempts.get(other) == (old @attempts).get(other)
+  }
+
   @open_book = progress.book.id
-  place = @progress_in(progress.book).lines
-  added = progress.lines.strip_prefix(place) else return
-  @bookmarks[progress.book.id] = @lines_in(progress.book.id)[..place.size]
-    + added.map(line => SavedLine { sentence: spell(line.words), has_star: line.has_star })
+  place = @progress_in(progress.book)
+  added = progress.lines.strip_prefix(place.lines) else return
+  var lines = added.map(line => SavedLine { sentence: spell(line.words), has_star: line.has_star })
+  if not lines.is_empty() {
+    if not @attempt_at(place).can_earn_star() { lines[0].has_star = false }
+    _ = @attempts.swap_remove(progress.book.id)
+  }
+
+  @bookmarks[progress.book.id] = @lines_in(progress.book.id)[..place.lines.size] + lines
 }
 
 // Puts the next edition on the shelf, if this book is the one that's there and it's finished.
@@ -65,6 +119,16 @@ pub fn Saved.move_on_from(edit self, book: Book) {
 }
 
 pub fn Saved.rub_out(edit self, book: Book) {
+  // Every page of this book has its star to be had again, and no other book is touched.
+  claim @bookmarks.get(book.id) == some([]) and not @attempts.has(book.id)
+  claim @edition == old @edition
+  claim every other: Text {
+    other == book.id
+      or (@bookmarks.get(other) == (old @bookmarks).get(other)
+        and @attempts.get(other) == (old @attempts).get(other))
+  }
+
   @open_book = book.id
   @bookmarks[book.id] = []
+  _ = @attempts.swap_remove(book.id)
 }

@@ -1,6 +1,7 @@
 // A saved place is only an edition's number and some sentences, so it depends on the press printing
 // what it printed before, and on those sentences still winning. If one of these tests fails, the
 // change would lose players' places. Don't just write the new answers into golden/.
+import ./attempt { Deed }
 import ./glossary { explain }
 import ./rules/library { books }
 import ./rules/press { print_edition }
@@ -64,4 +65,44 @@ test "a place that's kept comes back with its stars, and leaves the other books 
 
   read_back = json.decode<Saved>(json.encode(saved))
   expect books.map(book => read_back.progress_in(book)) == places
+}
+
+type Event = shuffle | hint | spoil_dinner | win | start_again | catch_up
+
+// The tabs never hear of each other's saves unless they catch up, and always ask for the star.
+test "a page has its star just when it was won without a slip, however stale the tabs are" (
+  events: List<(Bool, Event)>,
+) {
+  book = books[0]
+  var saved = Saved {}, tabs = [Progress(book), Progress(book)]
+  var stars = List<Bool>(), has_slipped = false
+  for (is_first, event) in events {
+    edit tab = tabs[if is_first { 0 } else { 1 }]
+    is_current = tab == saved.progress_in(book)
+    match (event, copy tab.page) {
+      (:shuffle, some(page)) => saved.record(tab, Play { deed: :rearranged, order: page.tiles })
+      (:hint | :spoil_dinner, some(page)) => {
+        deed: Deed = if event == :hint { :took_hint(0) } else { :spoiled_dinner }
+        saved.record(tab, Play { deed, order: page.tiles })
+        if is_current { has_slipped = true }
+      }
+      (:win, some(page)) if is_current => {
+        expect tab.turn(Line { words: page.answer, has_star: true })
+        saved.keep(tab)
+        stars.push(not has_slipped)
+        has_slipped = false
+      }
+      (:start_again, none) => {
+        saved.rub_out(book)
+        stars = []
+        has_slipped = false
+      }
+      else => tab = saved.progress_in(book)
+    }
+
+    saved = json.decode<Saved>(json.encode(saved))
+    place = saved.progress_in(book)
+    expect place.lines.map(line => line.has_star) == stars
+    expect saved.attempt_at(place).can_earn_star() == not has_slipped
+  }
 }

@@ -1,6 +1,6 @@
 // The player's arrangement of a page's tiles.
 import random
-import ./page { Page }
+import ./page { Page, uses_each_once }
 import ./words { Word }
 
 pub type Arrangement { pub readonly page: Page, pub readonly words: List<Word> }
@@ -21,6 +21,18 @@ pub fn Arrangement.new(page: Page) -> Arrangement {
   }
 
   arrangement
+}
+
+// Puts the tiles back in an order that was saved, or lays them out afresh if it isn't just those.
+pub fn Arrangement.restore(page: Page, order: [Word]) -> Arrangement {
+  claim result.page == page
+  claim if is_permutation(order, page.tiles) { result.words == order }
+
+  if uses_each_once(order, page.tiles) {
+    Arrangement { page, words: order }
+  } else {
+    Arrangement(page)
+  }
 }
 
 // Puts a word at a position, and keeps the others in order. Does nothing if either doesn't exist.

@@ -1,12 +1,12 @@
 // One page being played: the player arranges the tiles, and then the worm dines.
 import icons { Icon }
 import extra/sortable
+import ../attempt { Attempt, Deed, Play }
 import ../dinner { Phase }
 import ../remarks
-import ../rules/arrangement { Arrangement }
-import ../rules/book { Line }
 import ../rules/grammar { Reading, readings }
 import ../rules/page { Page }
+import ../rules/words { Word }
 import ../sound
 import ./diner { Diner }
 import ./layout { row_letters }
@@ -15,21 +15,26 @@ import ./tiles { Tiles }
 import ./tree { Canopy }
 
 // `on.win` comes as soon as a winning dinner begins, so that nothing is lost if it's interrupted.
-pub view Desk(page: Page, nudge: Str, meals: Int, on.win: Line, on.turn) {
-  var arrangement = Arrangement(page)
+pub view Desk(
+  page: Page,
+  attempt: Attempt,
+  nudge: Str,
+  meals: Int,
+  on.play: Play,
+  on.win: List<Word>,
+  on.turn,
+) {
+  // The saved order is read just once, so that another tab never moves these tiles.
+  var arrangement = attempt.arrangement(page)
   var phase = Phase.arranging
   var chosen: Reading = []
-  var can_earn_star = true
-
-  // How many words of the answer the last hint gave away. It's none until a hint is asked for.
-  var given: Int? = none
 
   live board = sortable.board(
     [@arrangement.words],
     word => word,
     word => word.caps(),
     flow: :across,
-    on.move: @arrangement.move(value.id, value.to.index),
+    on.move: move_tile(value.id, value.to.index),
   )
 
   // While a tile is held, the grammar reads the sentence that dropping it would make.
@@ -65,21 +70,29 @@ pub view Desk(page: Page, nudge: Str, meals: Int, on.win: Line, on.turn) {
     if @found.first_where(jobs => jobs[at] != :adjective) is some(jobs) { @chosen = jobs }
   }
 
+  fn report(deed: Deed) { on.play(Play { deed, order: @arrangement.words }) }
+
+  fn move_tile(word: Word, to: Int) {
+    @arrangement.move(word, to)
+    report(:rearranged)
+  }
+
+  fn shuffle() {
+    @arrangement.shuffle(Random.below(1_000_000))
+    report(:rearranged)
+  }
+
   fn begin_dinner() {
     // Locking the tiles doesn't end a press that's begun, which could still become a drag.
     if @board.is_pressed { return }
     enter(@phase.next(@words))
-    if @is_won {
-      on.win(Line { words: @words, has_star: @can_earn_star })
-    } else {
-      @can_earn_star = false
-    }
+    if @is_won { on.win(@words) } else { report(:spoiled_dinner) }
   }
 
   // The first hint is the author's nudge, and each one after that puts a word in its place.
   fn give_hint() {
-    @can_earn_star = false
-    if @given is none or @is_won { @given = 0 } else { @given = @arrangement.follow_answer() }
+    given = if attempt.given is none or @is_won { 0 } else { @arrangement.follow_answer() }
+    report(:took_hint(given))
   }
 
   fn go_on(is_repeat: Bool) {
@@ -99,11 +112,7 @@ pub view Desk(page: Page, nudge: Str, meals: Int, on.win: Line, on.turn) {
     <Tiles board={@board} page={page} eaten={@eaten} is_locked={@phase != :arranging}/>
     <Diner phase={@phase} words={@words} page={page} meals={meals + @eaten.size}/>
     <div class="actions">
-      <button
-        class="paper"
-        disabled={@is_busy}
-        on.click={@arrangement.shuffle(Random.below(1_000_000))}
-      >
+      <button class="paper" disabled={@is_busy} on.click={shuffle()}>
         <Icon name={icons.shuffle}/><span>"Shuffle"</span>
       </button>
       <button
@@ -120,8 +129,8 @@ pub view Desk(page: Page, nudge: Str, meals: Int, on.win: Line, on.turn) {
     <p class="hint" aria-live="polite">
       if @board.planned is some(move) and not @board.is_pressed {
         "Choose a place for {move.id.caps()}, or choose it again to put it down."
-      } else if @given is some(count) {
-        {remarks.hint(nudge, page.answer[..count], @is_won)}
+      } else if attempt.opening(page) is some(opening) {
+        {remarks.hint(nudge, opening, @is_won)}
       }
     </p>
     if @shown is some(jobs) {
