@@ -132,3 +132,9 @@ test "a hint in one tab costs the star in another, but only on that page" {
   win_with(second, "THE COLD LIGHT FALLS FAST")
   expect stars(second) == [false, true]
 }
+
+test "a phone says what would cost the star, before Hint is chosen" {
+  tab = open_tab("/")
+  tab.resize(360, 800)
+  expect tab.screen().contains("spoiled dinner")
+}
