@@ -138,3 +138,36 @@ test "a phone says what would cost the star, before Hint is chosen" {
   tab.resize(360, 800)
   expect tab.screen().contains("spoiled dinner")
 }
+
+// What's said of the star, which has to be in the window whenever Hint is.
+fn stake(tab: BrowserTab) -> Text {
+  expect tab.is_visible(css(".stake")) and not tab.overflows_horizontally(css("html"))
+  (line, hint) = (tab.bounding_box(css(".stake")), tab.bounding_box("Hint"))
+  expect hint.y - 80.0 < line.y and line.y + line.height <= hint.y
+  tab.texts(css(".stake")).join("")
+}
+
+test "at every width, the page says whether its star is still to be had" {
+  set_time_limit(120s)
+  tab = open_tab("/")
+  tab.resize(each(320, 390, 768, 1280), 800)
+  to_be_had = "This page's star is still to be had. A hint or a spoiled dinner would cost it."
+  tab.click("Shuffle")
+  expect stake(tab) == to_be_had
+  tab.click("Hint")
+  tab.reload()
+  expect stake(tab) == "This page's star is gone. A hint cost it."
+  dine_on(tab, "THE STONE LIGHT FALLS")
+  expect stake(tab) == "This page's star is gone. A hint cost it."
+  tab.click("Turn the page")
+  expect stake(tab) == to_be_had
+  arrange(tab, "THE FAST COLD LIGHT FALLS")
+  tab.click("Let the worm dine")
+  expect stake(tab) == "This page's star is gone. A spoiled dinner cost it."
+}
+
+test "a tab sees that its star is gone as soon as another tab loses it" {
+  (first, second) = (open_tab("/"), open_tab("/"))
+  first.click(each("Hint", "Let the worm dine"))
+  expect second.has_text(css(".stake"), "This page's star is gone.")
+}
