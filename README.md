@@ -5,6 +5,7 @@ A word puzzle. A bookworm eats a word only when it's being used as an adjective,
 - **Move a tile** by dragging it, by tapping it and then its new place, or with Space and the arrow keys.
 - **Read the tree** that grows over the tiles. If the sentence has several readings, they're all listed below, and choosing one draws it. Ambiguity is your best shield.
 - **Let the worm dine.** If it eats the right words, the survivors go on to the next page. If not, put the words back and try again.
+- **Earn the page's star** by winning with no hint and no spoiled dinner. A line above the buttons says whether it's still to be had.
 - **Books** has four written books, 18 pages in all, and a press that keeps printing new ones. **Rules** has the whole grammar, and what the dictionary says of the words on the page.
 
 It's written in Stet, whose pages are experimental, and it has only been tried in Chromium.

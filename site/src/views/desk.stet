@@ -11,6 +11,7 @@ import ../sound
 import ./diner { Diner }
 import ./layout { row_letters }
 import ./reading_list { ReadingList }
+import ./stake { Stake }
 import ./tiles { Tiles }
 import ./tree { Canopy }
 
@@ -111,6 +112,7 @@ pub view Desk(
     <Canopy words={@words} shown={@shown}/>
     <Tiles board={@board} page={page} eaten={@eaten} is_locked={@phase != :arranging}/>
     <Diner phase={@phase} words={@words} page={page} meals={meals + @eaten.size}/>
+    <Stake attempt={attempt}/>
     <div class="actions">
       <button class="paper" disabled={@is_busy} on.click={shuffle()}>
         <Icon name={icons.shuffle}/><span>"Shuffle"</span>
