@@ -1,0 +1,88 @@
+import test_tabs { BrowserTab, css, open_blank_tab, open_tab }
+import ../playing { open_book, save_key, stars, win_with }
+
+with test_tabs
+
+const first_edition: List<Text> = [
+  "THE NEAR LIGHT GREEN SAILS",
+  "THE GREEN ROSE SAILS COLD DEEP",
+  "THE ROSE SAILS COLD GOLD DEEP",
+  "THE ROSE SAILS DEEP OPEN STILL GOLD",
+  "THE ROSE SAILS DEEP OPEN TAME GOLD",
+]
+
+fn place(tab: BrowserTab) -> Text { tab.texts(css(".margin h2, .folio")).join(", ") }
+
+// What the shelf says of its fifth cover, and then of each back number.
+fn editions(tab: BrowserTab) -> List<Text> {
+  tab.click("Books")
+  titles = tab.texts(css(".cover strong, .back-number strong"))
+  states = tab.texts(css(".cover small, .back-number small"))
+  tab.click("Close")
+  List.filled_by(titles.size, at => "{titles[at]}: {states[at]}")[4..]
+}
+
+fn open_back_number(tab: BrowserTab, number: Int) {
+  tab.click("Books")
+  tab.click(css(".back-number strong", text: "Edition No. {number}"))
+}
+
+test "a finished edition is kept, and can be opened, copied and started again" {
+  set_time_limit(180s)
+  tab = open_tab("/")
+  open_book(tab, "Edition No. 1")
+  tab.click("Hint")
+  for text in first_edition { win_with(tab, text) }
+  expect editions(tab) == ["Edition No. 1: Finished, with 4 of 5 stars"]
+  tab.click("Open the next book")
+  win_with(tab, "THE ROSE ROUND DREAMS DRY")
+  listed: List<Text> = [
+    "Edition No. 2: On page 2 of 5",
+    "Edition No. 1: Finished, with 4 of 5 stars",
+  ]
+  expect editions(tab) == listed
+
+  open_back_number(tab, 1)
+  tab.reload()
+  expect tab.texts(css(".verses li")) == first_edition.map(text => text.lower_ascii())
+  expect stars(tab) == [false, true, true, true, true]
+  tab.click("Copy the poem")
+  expect (tab.copied() else "").starts_with("Edition No. 1\n\nthe near light green sails\n")
+  tab.click("Open the next book")
+  expect place(tab) == "Edition No. 2, Page 2 of 5" and editions(tab) == listed
+
+  open_back_number(tab, 1)
+  tab.click("Start this book again")
+  tab.click("Start again")
+  expect editions(tab) == ["Edition No. 2: On page 2 of 5", "Edition No. 1: 5 pages"]
+  win_with(tab, first_edition[0])
+  expect editions(tab) == ["Edition No. 2: On page 2 of 5", "Edition No. 1: On page 2 of 5"]
+}
+
+test "editions that were left behind before there were back numbers are listed" {
+  set_time_limit(120s)
+  tab = open_blank_tab()
+  save = [
+    `{"open_book":"edition-3","edition":3,"bookmarks":{"edition-1":[`,
+    `{"sentence":"THE NEAR LIGHT GREEN SAILS","has_star":false},`,
+    `{"sentence":"THE GREEN ROSE SAILS COLD DEEP","has_star":true},`,
+    `{"sentence":"THE ROSE SAILS COLD GOLD DEEP","has_star":true},`,
+    `{"sentence":"THE ROSE SAILS DEEP OPEN STILL GOLD","has_star":true},`,
+    `{"sentence":"THE ROSE SAILS DEEP OPEN TAME GOLD","has_star":true}],"edition-2":[`,
+    `{"sentence":"THE ROSE ROUND DREAMS DRY","has_star":true},`,
+    `{"sentence":"THE PAPER BLIND DRY FELT DREAMS","has_star":false},`,
+    `{"sentence":"THE FAST BLIND DRY FELT DREAMS","has_star":false},`,
+    `{"sentence":"THE FELT SECRET OLD BLIND DRY DREAMS","has_star":true},`,
+    `{"sentence":"THE OLD BLIND DRY SALT GRAVE DREAMS","has_star":false}],"edition-3":[`,
+    `{"sentence":"THE OPEN FAST ROCKS LOST","has_star":true}]}}`,
+  ]
+  tab.store(:local, save_key, save.join(""))
+  tab.visit("/")
+  expect place(tab) == "Edition No. 3, Page 2 of 5"
+  expect tab.has_text(css(".stake"), "This page's star is still to be had.")
+  expect editions(tab) == [
+    "Edition No. 3: On page 2 of 5",
+    "Edition No. 2: Finished, with 2 of 5 stars",
+    "Edition No. 1: Finished, with 4 of 5 stars",
+  ]
+}
