@@ -1,5 +1,6 @@
 import test_tabs { BrowserTab, css, open_blank_tab, open_tab }
-import ../playing { open_book, save_key, stars, win_with }
+import ../playing { open_book, open_with, save_in, save_key, stars, win_with }
+import ../rules/press { print_edition }
 
 with test_tabs
 
@@ -85,4 +86,22 @@ test "editions that were left behind before there were back numbers are listed" 
     "Edition No. 2: Finished, with 2 of 5 stars",
     "Edition No. 1: Finished, with 4 of 5 stars",
   ]
+}
+
+test "every edition with a won page can be opened at its place, after the press has moved on" {
+  set_time_limit(120s)
+
+  // After its last edition, the press goes back to its first.
+  (newest, older) = each((2, 1), (12, 9), (999_999, 999_998), (1_000_000, 999_999))
+  pages = each(1, 5)
+  var saved = save_in(print_edition(newest), 5, edition: newest)
+  for id, lines in save_in(print_edition(older), pages).bookmarks { saved.bookmarks[id] = lines }
+  tab = open_with(saved)
+  tab.click("Open the next book")
+  for (number, won) in [(older, pages), (newest, 5)] {
+    tab.click("Books")
+    tab.click(css(".shelf strong", text: "Edition No. {number}"))
+    folio = if won == 5 { "Finished" } else { "Page {won + 1} of 5" }
+    expect place(tab) == "Edition No. {number}, {folio}" and stars(tab) == List.filled(won, true)
+  }
 }
