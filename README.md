@@ -6,7 +6,7 @@ A word puzzle. A bookworm eats a word only when it's being used as an adjective,
 - **Read the tree** that grows over the tiles. If the sentence has several readings, they're all listed below, and choosing one draws it. Ambiguity is your best shield.
 - **Let the worm dine.** If it eats the right words, the survivors go on to the next page. If not, put the words back and try again.
 - **Earn the page's star** by winning with no hint and no spoiled dinner. A line above the buttons says whether it's still to be had.
-- **Books** has four written books, 18 pages in all, and a press that keeps printing new ones. **Rules** has the whole grammar, and what the dictionary says of the words on the page.
+- **Books** has four written books, 18 pages in all, a press that keeps printing new ones, and the back numbers that you've moved on from. **Rules** has the whole grammar, and what the dictionary says of the words on the page.
 
 It's written in Stet, whose pages are experimental, and it has only been tried in Chromium.
 
@@ -14,12 +14,6 @@ It's written in Stet, whose pages are experimental, and it has only been tried i
     stet prove          # proves the claims
     stet test           # runs the tests, many of them in Chromium
     stet release        # writes the site to site/dist
-
-## Questions for the owner
-
-The brief settles none of these. Please decide them before a release.
-
-1. **Should a finished edition stay on the shelf?** "Open the next book" replaces it without asking. Its poem and its stars stay in the browser, but the shelf can't open it again. The alternative is to list the back numbers, or to ask first.
 
 ## The rules that it keeps
 
@@ -52,6 +46,8 @@ The claims are about calls that return, and none is about what's drawn or about 
 - Your place in each book is kept in the browser, from the moment that a winning dinner begins. So is its page in progress: the order of the tiles, the hints and the star. A reload during a spoiled dinner comes back to the served order, uneaten.
 - Two tabs on one page share its star and its hints, but neither moves the other's tiles. A reload opens the book that was last opened or played in any tab, with the order that was saved last. A tab that's on an earlier page changes nothing about the later one.
 - A saved order that isn't exactly the page's tiles is laid out afresh. The hints and the star stay as they were.
+- The shelf's fifth cover is the newest edition, and under the covers are the back numbers, newest first. A back number opens like any book, and stays listed if it's started again. "Open the next book" at its end opens the newest edition at its saved place, and prints no further one.
+- After Edition No. 1000000 the press goes back to No. 1. Higher editions that have a saved place stay listed.
 - An edition is printed again from its number each time. So whoever changes the dictionary, the grammar or the press has to see that every number still prints the same book.
 - If a saved line doesn't win its page, the place falls back to the last line that does. The later lines stay saved until the player wins a page of that book.
 

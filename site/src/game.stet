@@ -27,7 +27,6 @@ pub live attempt = @winning_attempt else @slot.value.attempt_at(@progress)
 pub var sitting = 0
 
 fn last_opened() -> Book {
-  // This needn't be the edition on the shelf, since another tab may have moved on to the next.
   if @slot.value.open_edition() is some(number) { return print_edition(number) }
   books.first_where(book => book.id == @slot.value.open_book) else books[0]
 }
@@ -70,12 +69,17 @@ pub fn turn_page() {
 
 pub fn progress_in(book: Book) -> Progress { @slot.value.progress_in(book) }
 
+pub fn back_numbers() -> List<Int> { @slot.value.back_numbers() }
+
+pub fn stars_in_edition(number: Int) -> List<Bool> { @slot.value.stars_in_edition(number) }
+
 pub fn open(book: Book) {
   @slot.change(it => it.open_book = copy book.id)
   if book.id != @progress.book.id { show(progress_in(book)) }
 }
 
-// After the last of the library's books comes the press's, and after that the press prints another.
+// After the last of the library's books, or a back number, comes the newest edition. After that the
+// press prints another.
 pub fn open_next() {
   finished = copy @progress.book
   if books.find_where(book => book.id == finished.id) is some(at) {

@@ -9,7 +9,7 @@ pub data SavedLine { sentence: Text, has_star: Bool }
 
 pub type Edition = Int where 1 <= it <= 1_000_000
 
-// `edition` is the number of the press's book that's on the shelf. `bookmarks` has the pages that
+// `edition` is the number of the press's newest edition. `bookmarks` has the pages that
 // have been won and `attempts` the page in progress, each by its book's id.
 pub data Saved {
   open_book: Text = "",
@@ -21,9 +21,33 @@ pub data Saved {
 SavedLine is Json
 Saved is Json
 
-// The number of the open book, if it's one of the press's.
-pub fn Saved.open_edition(self) -> Edition? {
-  Edition.of(try @open_book.strip_prefix("edition-")?.to_int())
+// The number of the book with this id, if it's one of the press's.
+fn edition_number(id: Str) -> Edition? {
+  number = try Edition.of(try id.strip_prefix("edition-")?.to_int())
+  if id == "edition-{number}" { number } else { none }
+}
+
+pub fn Saved.open_edition(self) -> Edition? { edition_number(@open_book) }
+
+// The editions that the player has moved on from, newest first.
+pub fn Saved.back_numbers(self) -> List<Int> {
+  claim every at in 0..@edition - 1 { result.get(at) == @edition - 1 - at }
+  claim not result.has(@edition)
+
+  // No edition that has a saved place is out of reach.
+  claim every number: Edition {
+    if @bookmarks.has("edition-{number}") { number == @edition or result.has(number) }
+  }
+
+  // There are higher numbers only once the press has gone round from its last edition to its first.
+  higher = @bookmarks.keys().filter_map(id => edition_number(id)).filter(it => it > @edition)
+  List.filled_by(@edition - 1, at => @edition - 1 - at) + higher.map(it => Int(it)).sorted_by(it => -it)
+}
+
+// Whether each page that's been won in an edition has its star. Printing is slow, so this takes the
+// saved lines on trust, as it can while an edition stays the same book for good.
+pub fn Saved.stars_in_edition(self, number: Int) -> List<Bool> {
+  @lines_in("edition-{number}").map(line => line.has_star)
 }
 
 fn Saved.lines_in(self, id: Str) -> List<SavedLine> { @bookmarks.get(id) else [] }
@@ -106,9 +130,9 @@ pub fn Saved.keep(edit self, progress: Progress) {
   @bookmarks[progress.book.id] = @lines_in(progress.book.id)[..place.lines.size] + lines
 }
 
-// Puts the next edition on the shelf, if this book is the one that's there and it's finished.
+// Moves the press on to its next edition, if this book is its newest and it's finished.
 pub fn Saved.move_on_from(edit self, book: Book) {
-  // An edition can't be opened once it's left the shelf, so it never leaves half played.
+  // Neither a back number nor a half-played edition makes it print another.
   claim (@edition != old @edition)
     == (book.id == "edition-{old @edition}" and (old self).progress_in(book).page is none)
   claim identical(self, Saved { ..old self, edition: @edition })

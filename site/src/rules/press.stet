@@ -10,6 +10,7 @@ import ./words { Word }
 import ./worm { survivors }
 
 const tiles_on_each_page = [5, 6, 6, 7, 7]
+pub const edition_pages = tiles_on_each_page.size
 const most_eaten = 2
 const most_deals = 50
 
@@ -18,6 +19,8 @@ const edible = Word.all.filter(word => word.can_be(:adjective))
 // A book begins with one of these, so that there's always a noun or a verb to build on.
 const staples =
   Word.all.filter(word => word.can_be(:noun) and word.can_be(:verb) and not word.can_be(:adjective))
+
+pub fn edition_title(number: Int) -> Text { "Edition No. {number}" }
 
 // The same number always gives the same book.
 pub fn print_edition(number: Int) -> Book {
@@ -44,7 +47,7 @@ fn deal_book(number: Int, edit dice: Rng) -> Book? {
     drafts.push(draft)
   }
 
-  Manuscript { id: "edition-{number}", title: "Edition No. {number}", drafts }.bind()
+  Manuscript { id: "edition-{number}", title: edition_title(number), drafts }.bind()
 }
 
 fn deal_page(carried: [Word], size: Int, unused: [Word], edit dice: Rng) -> Draft? {

@@ -3,6 +3,8 @@ import widgets/dialog
 import ../game
 import ../rules/book { Book }
 import ../rules/library { books }
+import ./back_numbers { BackNumbers }
+import ./standing { standing }
 
 pub view Shelf(on.close) {
   <dialog.Dialog class="shelf" aria-label="The shelf" on.close={on.close()}>
@@ -23,12 +25,17 @@ pub view Shelf(on.close) {
       }
     </div>
     <p>"The last book is fresh from the press. When you reach its end, the next is a new one."</p>
+    <BackNumbers
+      on.open={
+        game.open(value)
+        on.close()
+      }
+    />
   </dialog.Dialog>
 }
 
 view Cover(book: Book, index: Int, on.open) {
-  progress = game.progress_in(book)
-  pages = book.drafts.size
+  stars = game.progress_in(book).lines.map(line => line.has_star)
 
   <button
     class="plain cover binding-{index}"
@@ -37,14 +44,6 @@ view Cover(book: Book, index: Int, on.open) {
   >
     <strong>{book.title}</strong>
     <span class="ornament" aria-hidden="true">"❦"</span>
-    <small>
-      if progress.page is none {
-        "Finished, with {progress.stars()} of {pages} stars"
-      } else if progress.lines.is_empty() {
-        "{pages} pages"
-      } else {
-        "On page {progress.lines.size + 1} of {pages}"
-      }
-    </small>
+    <small>{standing(stars, book.drafts.size)}</small>
   </button>
 }

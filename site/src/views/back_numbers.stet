@@ -1,0 +1,27 @@
+// The editions that the player has moved on from. There may be thousands, so only the rows in sight
+// are drawn, and an edition isn't printed until it's opened.
+import ../game
+import ../rules/book { Book }
+import ../rules/press { edition_pages, edition_title, print_edition }
+import ./standing { standing }
+
+pub view BackNumbers(on.open: Book) {
+  live numbers = game.back_numbers()
+
+  if @numbers.is_empty() { return }
+  <h3 id="back-numbers-heading">"Back numbers"</h3>
+  <ul id="back-numbers" class="back-numbers" aria-labelledby="back-numbers-heading">
+    for number in @numbers key number row_height 45 {
+      <li>
+        <button
+          class="plain back-number"
+          aria-current={if game.progress.book.id == "edition-{number}" { "true" }}
+          on.click={on.open(print_edition(number))}
+        >
+          <strong>{edition_title(number)}</strong>
+          <small>{standing(game.stars_in_edition(number), edition_pages)}</small>
+        </button>
+      </li>
+    }
+  </ul>
+}
