@@ -6,7 +6,7 @@ A word puzzle. A bookworm eats a word only when it's being used as an adjective,
 - **Read the tree** that grows over the tiles. If the sentence has several readings, they're all listed below, and choosing one draws it. Ambiguity is your best shield.
 - **Let the worm dine.** If it eats the right words, the survivors go on to the next page. If not, put the words back and try again.
 - **Earn the page's star** by winning with no hint and no spoiled dinner. A line above the buttons says whether it's still to be had.
-- **Books** has four written books, 18 pages in all, a press that keeps printing new ones, and the back numbers that you've moved on from. **Rules** has the whole grammar, and what the dictionary says of the words on the page.
+- **Books** has four written books, 18 pages in all, a press that keeps printing new ones, and the back numbers that you've moved on from. In that list, the arrow keys, Page Up, Page Down, Home and End work as well as Tab. **Rules** has the whole grammar, and what the dictionary says of the words on the page.
 
 It's written in Stet, whose pages are experimental, and it has only been tried in Chromium.
 
@@ -57,4 +57,4 @@ The claims are about calls that return, and none is about what's drawn or about 
 - `site/src/` has the game's state, what's saved, the course of a dinner, and the worm's words and noises.
 - `site/src/views/` has the views, each with its styles beside it.
 
-Of Stet's own parts, it uses the look, icons, extra/sortable for the tiles, tabs for the readings, dialog and toasts. It leaves extra/tree_view, which draws an outline of rows, where this tree has to hang over its words. It leaves tooltips too, since a word's jobs are needed on a touch screen, and so are printed on its tile.
+Of Stet's own parts, it uses the look, icons, extra/sortable for the tiles, tabs for the readings, list_keys for the back numbers, dialog and toasts. It leaves extra/data_table, since the back numbers are a list of buttons in one fixed order, with no columns to sort or filter. It leaves extra/tree_view, which draws an outline of rows, where this tree has to hang over its words. It leaves tooltips too, since a word's jobs are needed on a touch screen, and so are printed on its tile.

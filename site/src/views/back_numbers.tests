@@ -1,6 +1,7 @@
-import test_tabs { BrowserTab, css, open_blank_tab, open_tab }
+import test_tabs { BrowserTab, css, open_blank_tab, open_tab, wait }
 import ../playing { open_book, open_with, save_in, save_key, stars, win_with }
 import ../rules/press { print_edition }
+import ../saved { Saved }
 
 with test_tabs
 
@@ -104,4 +105,69 @@ test "every edition with a won page can be opened at its place, after the press 
     folio = if won == 5 { "Finished" } else { "Page {won + 1} of 5" }
     expect place(tab) == "Edition No. {number}, {folio}" and stars(tab) == List.filled(won, true)
   }
+}
+
+test "with no back numbers there's no list" {
+  newest = each(1, 2)
+  tab = open_with(Saved { edition: newest })
+  tab.click("Books")
+  expect tab.is_visible("Back numbers") == (newest == 2)
+  expect tab.count(css(".back-numbers")) == newest - 1
+}
+
+// The shelf doesn't replay a back number, so all 500 can have the first edition's lines.
+fn open_long_shelf() -> BrowserTab {
+  var saved = Saved { edition: 501 }
+  lines = save_in(print_edition(1), 5).bookmarks["edition-1"]
+  for number in 1..=500 { saved.bookmarks["edition-{number}"] = lines }
+  tab = open_with(saved)
+  tab.click("Books")
+  tab
+}
+
+fn has_focus(tab: BrowserTab, number: Int) -> Bool {
+  row = css("#back-number-{number}")
+  (box, list) = (tab.bounding_box(row), tab.bounding_box(css(".back-numbers")))
+  tab.is_focused(row) and list.y - 1.0 <= box.y and box.y + box.height <= list.y + list.height + 1.0
+}
+
+test "the keyboard reaches any of 500 back numbers" {
+  set_time_limit(120s)
+  tab = open_long_shelf()
+  tab.press_in(css(".cover.binding-4"), "tab")
+  expect has_focus(tab, 500)
+  for _ in 0..40 { tab.press("tab") }
+  expect has_focus(tab, 460)
+  for (key, number) in [
+    ("down", 459),
+    ("pagedown", 449),
+    ("home", 500),
+    ("up", 500),
+    ("end", 1),
+    ("pageup", 11),
+    ("shift+tab", 12),
+    ("end", 1),
+  ] {
+    tab.press(key)
+    expect has_focus(tab, number)
+  }
+
+  tab.press("enter")
+  expect place(tab) == "Edition No. 1, Finished"
+}
+
+test "500 back numbers fit a phone, and only those in sight are drawn" {
+  set_time_limit(120s)
+  tab = open_long_shelf()
+  tab.resize(320, 640)
+  tab.scroll_by(css(".shelf"), 0.0, 2000.0)
+  tab.scroll_by(css(".back-numbers"), 0.0, 50_000.0)
+  wait(1s)
+  expect tab.count(css(".back-number")) < 100
+  expect not tab.overflows_horizontally(css(".shelf"))
+  expect not tab.overflows_horizontally(css(".back-numbers"))
+  oldest = tab.bounding_box(css("#back-number-1"))
+  expect oldest.height >= 44.0 and 0.0 <= oldest.y and oldest.y + oldest.height <= 640.0
+  tab.click(css("#back-number-1"))
+  expect place(tab) == "Edition No. 1, Finished"
 }
