@@ -23,6 +23,8 @@ Saved is Json
 
 // The number of the book with this id, if it's one of the press's.
 fn edition_number(id: Str) -> Edition? {
+  claim every number: Edition { (result == number) == (id == "edition-{number}") }
+
   number = try Edition.of(try id.strip_prefix("edition-")?.to_int())
   if id == "edition-{number}" { number } else { none }
 }
@@ -41,7 +43,9 @@ pub fn Saved.back_numbers(self) -> List<Int> {
 
   // There are higher numbers only once the press has gone round from its last edition to its first.
   higher = @bookmarks.keys().filter_map(id => edition_number(id)).filter(it => it > @edition)
-  List.filled_by(@edition - 1, at => @edition - 1 - at) + higher.map(it => Int(it)).sorted_by(it => -it)
+  lower = List.filled_by(@edition - 1, at => @edition - 1 - at)
+  prove every number in 1..@edition { lower[@edition - 1 - number] == number }
+  lower + higher.map(it => Int(it)).sorted_by(it => -it)
 }
 
 // Whether each page that's been won in an edition has its star. Printing is slow, so this takes the

@@ -106,3 +106,16 @@ test "a page has its star just when it was won without a slip, however stale the
     expect saved.attempt_at(place).can_earn_star() == not has_slipped
   }
 }
+
+test "the back numbers are newest first, and each is listed once" {
+  expect Saved {}.back_numbers() == []
+  expect Saved { edition: 4 }.back_numbers() == [3, 2, 1]
+
+  // This press has gone round from its last edition to its first, and on to its third.
+  var saved = Saved { edition: 3 }
+  for id in ["edition-2", "edition-999999", "light", "edition-3", "edition-1000000", "edition-07"] {
+    saved.bookmarks[id] = []
+  }
+
+  expect saved.back_numbers() == [2, 1, 1_000_000, 999_999]
+}
