@@ -50,8 +50,9 @@ pub fn record(play: Play) {
 }
 
 pub fn win(words: [Word]) {
-  // If there's a save that this tab hasn't heard of, it has to catch up before it moves on.
   served_at = @sitting
+
+  // If there's a save that this tab hasn't heard of, it has to catch up before it moves on.
   @slot.read_again()
   if not @latest.turn(Line { words, has_star: @attempt.can_earn_star() }) { return }
   @winning_attempt = @attempt

@@ -3,7 +3,8 @@ import json
 import test_tabs { BrowserTab, css, open_tab }
 import ./attempt { Attempt }
 import ./playing {
-  arrange, dine_on, first_book, open_book, open_with, save_in, save_key, sentence, stars, win_with,
+  arrange, dine_on, first_book, open_book, open_with, place, save_in, save_key, sentence, stars,
+  win_with,
 }
 import ./rules/book { Book }
 import ./rules/library { books }
@@ -18,8 +19,6 @@ fn miss(tab: BrowserTab, saved: Saved) {
 }
 
 fn stored(tab: BrowserTab) -> Saved { json.decode<Saved>(tab.stored(:local, save_key) else "") }
-
-fn place(tab: BrowserTab) -> Text { tab.texts(css(".margin h2, .folio")).join(", ") }
 
 test "winning an old page doesn't undo the pages that another tab has won" {
   tab = open_with(save_in(books[0], 0))

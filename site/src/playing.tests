@@ -18,6 +18,8 @@ pub fn arrange(tab: BrowserTab, text: Str) {
   }
 }
 
+pub fn place(tab: BrowserTab) -> Text { tab.texts(css(".margin h2, .folio")).join(", ") }
+
 pub fn speech(tab: BrowserTab) -> Text { tab.texts(css(".speech")).join("") }
 
 // Whether each page of the poem has its star.

@@ -1,5 +1,5 @@
 import test_tabs { BrowserTab, css, open_blank_tab, open_tab, wait }
-import ../playing { open_book, open_with, save_in, save_key, stars, win_with }
+import ../playing { open_book, open_with, place, save_in, save_key, stars, win_with }
 import ../rules/press { print_edition }
 import ../saved { Saved }
 
@@ -12,8 +12,6 @@ const first_edition: List<Text> = [
   "THE ROSE SAILS DEEP OPEN STILL GOLD",
   "THE ROSE SAILS DEEP OPEN TAME GOLD",
 ]
-
-fn place(tab: BrowserTab) -> Text { tab.texts(css(".margin h2, .folio")).join(", ") }
 
 // What the shelf says of its fifth cover, and then of each back number.
 fn editions(tab: BrowserTab) -> List<Text> {
