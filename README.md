@@ -30,11 +30,15 @@ It's written in Stet, whose pages are experimental, and it has only been tried i
 | Each page has an arrangement that saves and loses the required words, whichever winning sentences came before it. | Checked whenever a book is bound: by the build for the written books, and as the page runs for an edition. It's proved, in `draft.stet` and `book.stet`, that no book can exist without passing, that passing covers every way of winning, and that turning a page can't panic, short of running out of stack. |
 | An edition has five pages. | Proved of any edition that the press hands over, in `press.stet`. It deals again until it has a whole book that passes the check above. That it ever stops is only tested, for the first 40 editions and for generated numbers. |
 | A saved place is played again, up to its first line that doesn't win. | Proved, in `book.stet`. Writing it to the browser and reading it back are only tested. |
-| Saving a win never loses a page that was won, in any book, even from a tab that's behind. An edition leaves the shelf only when it's finished. | Proved of `keep` and `move_on_from`, in `saved.stet`. So is that a win that follows from the saved place adds a line. What that line says, and that nothing but starting again changes a place in any other way, are only tested. Two tabs that save within a few milliseconds can still lose one change. |
+| Saving a win never loses a page that was won, in any book, even from a tab that's behind. Saving a page in progress touches no won page, and starting a book again touches no other book. The press moves on only from its newest edition, and only when that's finished. | Proved of `keep`, `record`, `rub_out` and `move_on_from`, in `saved.stet`. So is that a win that follows from the saved place adds a line. That line's sentence, and that the game changes a place in no other way, are only tested. Two tabs that save within a few milliseconds can still lose one change. |
+| Only "Start this book again" takes away a won page or its star, or puts it out of reach. | The row above has the saving. It's proved, in `saved.stet`, that every edition with a saved place is the newest or a back number, and that the back numbers begin with all the lower numbers, newest first. Drawing the list, what each row says and opening one are only tested. |
+| A page earns its star only if it was won with no hint and no spoiled dinner since the book was last started, whatever reloads, books or tabs came between. | Proved of the save, in `saved.stet` and `attempt.stet`: a hint or a spoiled dinner that's recorded on the page in progress loses its star, a move doesn't, and that page's win is then saved without one. So is that the star is to be had after a win or a fresh start, and that a tab on another page or in another book changes nothing about it. That the desk records each hint and spoiled dinner is only tested, against a model with two tabs. If the browser can't save, the player gets a notice, and a reload forgets what wasn't saved. |
+| A page that comes back has each of its tiles exactly once. | Proved, whatever was saved, in `attempt.stet` and `arrangement.stet`. That it comes back in the player's order, with its hints, is only tested. |
 | The tiles don't move during dinner. | Only tested. A claim in `desk.stet` is checked after every event of every page test. |
+| Saves made by earlier versions still open. | `stet check` compares the saved types with those in `saved/`, and tests open old saves. |
 | An edition, once printed, is the same book for good, and no later version may cost a player a page that they've won. The dictionary may change, but only in a way that keeps this. | Only tested. `site/src/golden/` pins the dictionary, the written books and 24 editions, so a change to any of them fails a test. |
 
-The claims are about calls that return, and none is about what's drawn or about what a view passes to the rules. These are only tested: the drawing of the trees, the list of readings, the worm's remarks, the Hint button, that a page doesn't begin solved, stars, and the phone's layout. Tests check which sound is chosen, and not how it sounds. Nothing checks that the dictionary is good English, or that the press's pages are hard.
+The claims are about calls that return, and none is about what's drawn or about what a view passes to the rules. These are only tested: the drawing of the trees, the list of readings, the worm's remarks, the Hint button, that a page doesn't begin solved, the stars that are shown, and the phone's layout. Tests check which sound is chosen, and not how it sounds. Nothing checks that the dictionary is good English, or that the press's pages are hard.
 
 ## Where the brief was silent
 
@@ -47,6 +51,7 @@ The claims are about calls that return, and none is about what's drawn or about 
 - Two tabs on one page share its star and its hints, but neither moves the other's tiles. A reload opens the book that was last opened or played in any tab, with the order that was saved last. A tab that's on an earlier page changes nothing about the later one.
 - A saved order that isn't exactly the page's tiles is laid out afresh. The hints and the star stay as they were.
 - The shelf's fifth cover is the newest edition, and under the covers are the back numbers, newest first. A back number opens like any book, and stays listed if it's started again. "Open the next book" at its end opens the newest edition at its saved place, and prints no further one.
+- A back number's row is worked out from its saved lines without playing them again, so that the shelf needn't print it.
 - After Edition No. 1000000 the press goes back to No. 1. Higher editions that have a saved place stay listed.
 - An edition is printed again from its number each time. So whoever changes the dictionary, the grammar or the press has to see that every number still prints the same book.
 - If a saved line doesn't win its page, the place falls back to the last line that does. The later lines stay saved until the player wins a page of that book.

@@ -9,8 +9,8 @@ pub data SavedLine { sentence: Text, has_star: Bool }
 
 pub type Edition = Int where 1 <= it <= 1_000_000
 
-// `edition` is the number of the press's newest edition. `bookmarks` has the pages that
-// have been won and `attempts` the page in progress, each by its book's id.
+// `edition` is the number of the press's newest book. `bookmarks` has the pages that have been won
+// and `attempts` the page in progress, each by its book's id.
 pub data Saved {
   open_book: Text = "",
   edition: Edition = 1,
@@ -63,6 +63,9 @@ pub fn Saved.progress_in(self, book: Book) -> Progress {
 
 // What's been done on the page that `progress` has reached.
 pub fn Saved.attempt_at(self, progress: Progress) -> Attempt {
+  // A win and a fresh start both clear the book's attempt, so the next page has its star to be had.
+  claim if not @attempts.has(progress.book.id) { result.can_earn_star() }
+
   pages_won = progress.lines.size
   if @attempts.get(progress.book.id) is some(kept) and kept.pages_won == pages_won { return kept }
   Attempt { pages_won }
