@@ -31,7 +31,7 @@ It's written in Stet, whose pages are experimental, and it has only been tried i
 | An edition has five pages. | Proved of any edition that the press hands over, in `press.stet`. It deals again until it has a whole book that passes the check above. That it ever stops is only tested, for the first 40 editions and for generated numbers. |
 | A saved place is played again, up to its first line that doesn't win. | Proved, in `book.stet`. Writing it to the browser and reading it back are only tested. |
 | Saving a win never loses a page that was won, in any book, even from a tab that's behind. Saving a page in progress touches no won page, and starting a book again touches no other book. The press moves on only from its newest edition, and only when that's finished. | Proved of `keep`, `record`, `rub_out` and `move_on_from`, in `saved.stet`. So is that a win that follows from the saved place adds a line. That line's sentence, and that the game changes a place in no other way, are only tested. Two tabs that save within a few milliseconds can still lose one change. |
-| Only "Start this book again" takes away a won page or its star, or puts it out of reach. | The row above has the saving. It's proved, in `saved.stet`, that every edition with a saved place is the newest or a back number, and that the back numbers begin with all the lower numbers, newest first. Drawing the list, what each row says and opening one are only tested. |
+| Only "Start this book again" and "Remove" take away a won page or its star, or put it out of reach. | The row above has the saving. It's proved, in `saved.stet`, that every edition with a saved place is the newest or a back number, and that the back numbers begin with all the lower numbers, newest first. Drawing the list, what each row says and opening one are only tested. |
 | A page earns its star only if it was won with no hint and no spoiled dinner since the book was last started, whatever reloads, books or tabs came between. | Proved of the save, in `saved.stet` and `attempt.stet`: a hint or a spoiled dinner that's recorded on the page in progress loses its star, a move doesn't, and that page's win is then saved without one. So is that the star is to be had after a win or a fresh start, and that a tab on another page or in another book changes nothing about it. That the desk records each hint and spoiled dinner is only tested, against a model with two tabs. If the browser can't save, the player gets a notice, and a reload forgets what wasn't saved. |
 | A page that comes back has each of its tiles exactly once. | Proved, whatever was saved, in `attempt.stet` and `arrangement.stet`. That it comes back in the player's order, with its hints, is only tested. |
 | The tiles don't move during dinner. | Only tested. A claim in `desk.stet` is checked after every event of every page test. |
@@ -39,6 +39,24 @@ It's written in Stet, whose pages are experimental, and it has only been tried i
 | An edition, once printed, is the same book for good, and no later version may cost a player a page that they've won. The dictionary may change, but only in a way that keeps this. | Only tested. `site/src/golden/` pins the dictionary, the written books and 24 editions, so a change to any of them fails a test. |
 
 The claims are about calls that return, and none is about what's drawn or about what a view passes to the rules. These are only tested: the drawing of the trees, the list of readings, the worm's remarks, the Hint button, that a page doesn't begin solved, the stars that are shown, and the phone's layout. Tests check which sound is chosen, and not how it sounds. Nothing checks that the dictionary is good English, or that the press's pages are hard.
+
+## Books of your own
+
+"Write a book", on the shelf, opens the manuscript. There's one, and it's saved at every change.
+
+- It has a title of 1 to 40 characters, once trimmed, and 1 to 8 pages. A page has new words, a note of up to 200 characters, and marks on the words to save or to lose. No word has both marks, and a mark on an absent word is ignored.
+- A *hand* is a set of tiles that a page can really have: its new words, with the survivors of some way of winning the pages before. Each page shows its hands, each with its number of answers and one of them.
+- A hand is faulty if it has a word twice, more than seven tiles, nothing to save, nothing to lose, or no winning arrangement. The first page with a faulty hand shows it, the first of those reasons that applies, and a way to get there. Later pages aren't judged.
+- "Bind" works exactly when the limits are kept and no hand is faulty. It opens the book, and leaves the manuscript as it is. The shelf lists bound books under "Private press", newest first. They play like any other, with an edition's hints, and lead on to the newest edition.
+- A bound book never changes. The same title, notes, marks and new words in the same order are the same book, which is listed once and keeps its place.
+- "Edit a copy" puts a book into the manuscript, and asks before it overwrites different work. "Remove" asks, and then discards a book and its saved place. If it was open, Keep the Light opens.
+- "Copy the link" gives an address that holds the whole book, with no answers or progress. Opening it shelves the book if it's new, and opens it at its saved place. A link that's cut short, or whose book couldn't be bound, gets a notice and changes nothing.
+
+These must always hold:
+
+- Every book on the shelf can be finished, whichever winning sentences are played and wherever it came from. No manuscript that keeps the rules above is refused.
+- A link opens the very book that was bound, in this version and every later one.
+- Only "Start this book again" and "Remove" take away a won page or its star, and only in their own book.
 
 ## Where the brief was silent
 
