@@ -41,12 +41,12 @@ nav button:hover { background: rgb(255 255 255 / 0.1); }
 }
 
 @media (width < 62rem) {
-  .table { padding: 8px 4px 16px; }
-  header { margin: 0 8px 8px; }
+  .table { padding: 4px 4px 16px; }
+  header { margin: 0 8px 4px; }
   h1 { font-size: 1.35rem; }
   hgroup p { display: none; }
   nav span { position: absolute; clip-path: inset(50%); width: 1px; overflow: hidden; }
   .book { display: block; min-height: 0; padding: 4px; }
-  .left-leaf { padding: 12px; border-radius: 8px 8px 0 0; background: var(--old-paper); box-shadow: none; }
-  .right-leaf { padding: 10px 6px 14px; border-radius: 0 0 8px 8px; background: var(--paper); box-shadow: none; }
+  .left-leaf { padding: 8px 12px; border-radius: 8px 8px 0 0; background: var(--old-paper); box-shadow: none; }
+  .right-leaf { padding: 2px 6px 14px; border-radius: 0 0 8px 8px; background: var(--paper); box-shadow: none; }
 }

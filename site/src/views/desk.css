@@ -14,5 +14,6 @@
 .hint:empty { margin: 0; }
 
 @container row (width < 27rem) {
+  .actions { margin-top: 8px; }
   .actions span { position: absolute; width: 1px; overflow: hidden; clip-path: inset(50%); }
 }

@@ -24,10 +24,13 @@ dd { padding: 2px 7px; border: 1px solid; border-radius: 5px; font-size: 0.85rem
 .small-print { margin-top: auto; color: var(--faded-ink); font-size: 0.9rem; font-style: italic; line-height: 1.3; }
 
 @media (width < 62rem) {
-  .margin { gap: 10px; }
+  /* The title and the folio share a line, which leaves room on a phone for the buttons. */
+  .margin { display: grid; grid-template-columns: minmax(0, 1fr) auto; align-content: start; gap: 6px 0; }
   .so-far, .small-print { display: none; }
-  h2 { font-size: 1.3rem; }
-  .folio { padding-bottom: 6px; }
-  .note { font-size: 1rem; line-height: 1.35; }
+  h2, .folio { padding-bottom: 4px; border-bottom: 3px double var(--rule); line-height: 1.4rem; }
+  h2 { font-size: 1.2rem; }
+  .folio { margin: 0; padding-left: 8px; }
+  .note, .goal { grid-column: 1 / -1; }
+  .note { font-size: 0.95rem; line-height: 1.3; }
   .goal { flex-flow: row wrap; gap: 6px 16px; }
 }

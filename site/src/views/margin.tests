@@ -1,5 +1,7 @@
-import test_tabs { css, open_tab }
-import ../playing { open_book, win_with }
+import test_tabs { css, open_tab, wait }
+import ../playing { open_book, open_with, save_in, win_with }
+import ../rules/library { books }
+import ../rules/press { print_edition }
 
 with test_tabs
 
@@ -27,4 +29,15 @@ test "a later page shows its own note and nudge, and its goal for the words that
   expect tab.has_text(css(".note"), "Clear the decks.")
   tab.click("Hint")
   expect tab.has_text(css(".hint"), "BRAVE can be what waves do")
+}
+
+test "on a phone of 360 by 800, the buttons of a book's first page are on the screen" {
+  set_time_limit(120s)
+  tab = open_with(save_in(each(books + [print_edition(1)]), 0))
+  tab.resize(360, 800)
+  wait(1s)
+  for button in ["Shuffle", "Let the worm dine", "Hint"] {
+    box = tab.bounding_box(button)
+    expect box.height >= 44.0 and box.y + box.height <= 800.0
+  }
 }

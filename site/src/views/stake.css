@@ -5,5 +5,6 @@ strong :global(svg) { margin-right: 0.35em; color: #a87a10; fill: var(--gilt); }
 
 /* It always takes two lines here, so that the buttons don't jump when the star goes. */
 @container row (width < 36rem) {
+  .stake { margin-top: 6px; }
   span { display: block; }
 }
