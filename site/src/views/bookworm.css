@@ -1,6 +1,21 @@
+/* All of the worm stays in its lane. It rests far enough along to lie at full length, and it bunches
+   up to reach a word near the start. Its head and the tip of its tail take 36px. */
+.bookworm {
+  --least: 36px;
+  --head: clamp(var(--least), var(--x) * 1cqw, 100cqw - 30px);
+  --stride: min(14px, (var(--head) - 36px) / var(--joints));
+}
+.resting { --least: calc(36px + var(--joints) * 14px); }
+.crawler .segment { transform: translateX(calc(var(--index) * (14px - var(--stride)))); }
+.crawler .shadow {
+  cx: calc(-13px - var(--joints) * var(--stride) / 2);
+  rx: calc(17px + var(--joints) * var(--stride) / 2);
+}
+.segment, .shadow { transition: 0.5s ease-in-out; transition-property: transform, cx, rx; }
+
 .lane { position: relative; height: 82px; overflow-x: clip; pointer-events: none; }
 .crawler { position: absolute; bottom: 0; z-index: 2; margin-left: -40px; }
-.crawler, .tail { transition: left 0.5s ease-in-out; }
+.crawler, .tail { left: var(--head); transition: left 0.5s ease-in-out; }
 
 .bubble {
   position: relative;

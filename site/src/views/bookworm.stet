@@ -4,18 +4,27 @@ pub type Mood = waiting | crawling | doubtful | chewing | pleased | sorry
 
 // `x` is where its head is, as a percentage of the row. It grows a segment for each word it has
 // had.
-pub view Bookworm(x: F64, mood: Mood, meals: Int, speech: Str) {
-  <div class="lane">
-    <div class="crawler" style.left="{x}%"><Figure mood={mood} meals={meals}/></div>
-  </div>
-  <div class="bubble">
-    <span class="tail" style.left="{x}%"></span>
-    <p class="speech" role="status">{speech}</p>
+pub view Bookworm(x: F64, is_resting: Bool, mood: Mood, meals: Int, speech: Str) {
+  <div
+    class="bookworm"
+    class.resting={is_resting}
+    style.--x={x}
+    style.--joints={segment_count(meals) - 1}
+  >
+    <div class="lane">
+      <div class="crawler"><Figure mood={mood} meals={meals}/></div>
+    </div>
+    <div class="bubble">
+      <span class="tail"></span>
+      <p class="speech" role="status">{speech}</p>
+    </div>
   </div>
 }
 
+fn segment_count(meals: Int) -> Int { min(6 + meals, 14) }
+
 pub view Figure(mood: Mood, meals: Int) {
-  segments = min(6 + meals, 14)
+  segments = segment_count(meals)
 
   <svg class="worm {mood.name}" viewBox="-40 -40 80 80" width="80" height="80" aria-hidden="true">
     <ellipse class="shadow" cx={-6 - 7 * segments} cy="36" rx={7 * segments + 10} ry="4"/>

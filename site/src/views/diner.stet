@@ -24,5 +24,5 @@ pub view Diner(phase: Phase, words: [Word], page: Page, meals: Int) {
     :dined => if page.goal.is_met_by(words) { :pleased } else { :sorry }
   }
 
-  <Bookworm x={x} mood={mood} meals={meals} speech={speech}/>
+  <Bookworm x={x} is_resting={phase == :arranging} mood={mood} meals={meals} speech={speech}/>
 }
