@@ -40,7 +40,7 @@ view Page() {
             key={game.sitting}
             page={page}
             attempt={game.attempt}
-            nudge={game.progress.book.drafts[game.progress.lines.size].nudge}
+            nudge={game.progress.book.drafts[game.progress.lines.size].nudge_on(page)}
             meals={game.progress.meals()}
             on.play={game.record(value)}
             on.win={game.win(value)}

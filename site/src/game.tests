@@ -46,7 +46,7 @@ test "the press's edition can be finished, and then it prints the next" {
   set_time_limit(120s)
   tab = open_tab("/")
   open_book(tab, "Edition No. 1")
-  for draft in print_edition(1).drafts { win_with(tab, spell(draft.answer)) }
+  for draft in print_edition(1).drafts { win_with(tab, spell(draft.answers[0])) }
   tab.click("Open the next book")
   tab.reload()
   expect tab.is_visible("Edition No. 2") and tab.is_visible("Page 1 of 5")
@@ -87,7 +87,7 @@ test "the last written book leads to the press's edition, without skipping one" 
   set_time_limit(120s)
   tab = open_tab("/")
   open_book(tab, "A Rose by Any Other Job")
-  for draft in books[3].drafts { win_with(tab, spell(draft.answer)) }
+  for draft in books[3].drafts { win_with(tab, spell(draft.answers[0])) }
   tab.click("Open the next book")
   expect tab.is_visible("Edition No. 1") and tab.is_visible("Page 1 of 5")
 }

@@ -91,7 +91,7 @@ test "whatever a tab has missed, it loses nothing that's saved, and shows the pl
 
   // Moving a tile makes a tab catch up, so the winning order is made first.
   if step == :play_on and book.drafts.get(pages) is some(draft) {
-    arrange(tab, spell(draft.answer))
+    arrange(tab, spell(draft.answers[0]))
   }
 
   miss(tab, missed)
@@ -124,7 +124,7 @@ test "a reload comes back to an edition that another tab has taken off the shelf
   open_tab("/").click("Open the next book")
   tab.click("Start this book again")
   tab.click("Start again")
-  win_with(tab, spell(print_edition(1).drafts[0].answer))
+  win_with(tab, spell(print_edition(1).drafts[0].answers[0]))
   tab.reload()
   expect place(tab) == "Edition No. 1, Page 2 of 5"
 }

@@ -58,8 +58,11 @@ pub const save_key = "adjective-eater"
 // A save in which this book is open, and its first few pages have been won.
 pub fn save_in(book: Book, pages: Int, edition: Edition = 1) -> Saved {
   var saved = Saved { open_book: book.id, edition }
-  saved.bookmarks[book.id] =
-    book.drafts[..pages].map(draft => SavedLine { sentence: spell(draft.answer), has_star: true })
+  saved.bookmarks[book.id] = book.drafts[..pages].map(draft => SavedLine {
+    sentence: spell(draft.answers[0]),
+    has_star: true,
+  })
+
   saved
 }
 

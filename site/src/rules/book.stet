@@ -85,7 +85,7 @@ pub fn Progress.turn(edit self, line: Line) -> Bool {
   if not uses_each_once(line.words, page.tiles) { return false }
   if not page.goal.is_met_by(line.words) { return false }
   lines = @lines + [line]
-  prove @book.drafts[@lines.size].is_won_by(line.words)
+  prove @book.drafts[@lines.size].goal.is_won_by(line.words)
   prove carried(lines) == line.words.filter(word => survives(line.words, word))
   @page = page_after(@book, lines)
   @lines = lines

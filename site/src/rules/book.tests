@@ -37,7 +37,7 @@ test "saved lines count only up to the first that doesn't win" {
 
 fn draft(fresh: Str, save: Str, lose: Str, answer: Str) -> Draft {
   goal = Goal { to_save: tiles(save), to_lose: tiles(lose) }
-  Draft { fresh: tiles(fresh), goal, answer: tiles(answer), note: "", nudge: "" }
+  Draft { fresh: tiles(fresh), goal, answers: [tiles(answer)], note: "" }
 }
 
 fn can_bind(drafts: [Draft]) -> Bool { Manuscript { id: "", title: "", drafts }.bind() is not none }
@@ -62,4 +62,16 @@ test "a book isn't bound with no pages, or if a new word is one that survived" {
     first,
     draft("STONE LIGHT", "FALLS", "STONE", "THE STONE LIGHT LIGHT FALLS"),
   ])
+}
+
+test "a page takes the answer that suits its tiles, and its nudge comes from that" {
+  var second = draft("COLD", "SILVER CLEAR", "COLD", "THE COLD SILVER RINGS")
+  expect second.lay_out(tiles("THE RINGS CLEAR SILVER")) is none
+  second.answers.push(tiles("RINGS CLEAR THE COLD SILVER"))
+  (carried, answer, nudge) = each(
+    ("THE SILVER RINGS", "THE COLD SILVER RINGS", "Try RINGS as the verb."),
+    ("THE RINGS CLEAR SILVER", "RINGS CLEAR THE COLD SILVER", "Try CLEAR as the verb."),
+  )
+  page = second.lay_out(tiles(carried)) else panic("no answer")
+  expect spell(page.answer) == answer and second.nudge_on(page) == nudge
 }

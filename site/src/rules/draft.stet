@@ -1,21 +1,40 @@
 // A page as its author wrote it, and whether a run of them can be played to the end.
-import ./grammar { Reading, is_reading }
+import ./grammar { readings }
 import ./page { Goal, Page }
 import ./words { Word }
 import ./worm { survives }
 
-// Which words reach a page depends on the player, so a draft's goal and its answer may name a word
-// that isn't there.
-pub data Draft { fresh: List<Word>, goal: Goal, answer: List<Word>, note: Text, nudge: Text }
+// Which words reach a page depends on the player, so a draft's goal and its answers may name a word
+// that isn't there, and it may take several answers to suit every player.
+pub data Draft {
+  fresh: List<Word>,
+  goal: Goal,
+  answers: List<List<Word>>,
+  note: Text,
+  nudge: Text? = none,
+}
 
-// Returns none if the draft's answer doesn't work with these words.
+// Returns none if none of the draft's answers works with these words.
 pub fn Draft.lay_out(self, carried: [Word]) -> Page? {
   claim if result is some(page) { page.tiles == carried + @fresh and @sets_goal_of(page) }
   claim (result is not none) == @suits(carried + @fresh)
 
   tiles = carried + @fresh
   goal = Goal { to_save: among(@goal.to_save, tiles), to_lose: among(@goal.to_lose, tiles) }
-  Page.of(tiles, goal, among(@answer, tiles))
+  for answer in @answers {
+    if Page.of(tiles, goal, among(answer, tiles)) is some(page) { return page }
+  }
+
+  none
+}
+
+// The first hint. If the author wrote none, it's worked out from the page's answer.
+pub fn Draft.nudge_on(self, page: Page) -> Text {
+  if @nudge is some(written) { return written }
+  found = readings(page.answer)
+  verb = page.answer[found[0].find(:verb) else panic("a reading has a verb")].caps()
+  if found.size == 1 { return "Try {verb} as the verb." }
+  "Look for a sentence with {found.size} readings. In one of them, {verb} is the verb."
 }
 
 // The page asks for every word of the draft's goal that's among its tiles, and for no other.
@@ -28,29 +47,25 @@ pub spec fn Draft.sets_goal_of(self, page: Page) -> Bool {
 
 fn among(words: [Word], tiles: [Word]) -> List<Word> { words.filter(word => tiles.has(word)) }
 
-pub spec fn Draft.is_won_by(self, words: [Word]) -> Bool {
-  (any jobs: Reading { is_reading(words, jobs) }) and every word in words {
-    (if @goal.to_save.has(word) { survives(words, word) })
-      and (if @goal.to_lose.has(word) { not survives(words, word) })
-  }
-}
-
-// These tiles all differ, there's one to save and one to lose, and the draft's answer wins with
-// them.
+// These tiles all differ, there's one to save and one to lose, and one of the draft's answers
+// wins with them.
 pub spec fn Draft.suits(self, tiles: [Word]) -> Bool {
-  answer = @answer.filter(word => tiles.has(word))
   tiles.all_distinct(word => word)
     and (any word in @goal.to_save { tiles.has(word) })
     and (any word in @goal.to_lose { tiles.has(word) })
-    and is_permutation(answer, tiles)
-    and @is_won_by(answer)
+    and (any answer in @answers { @is_answered_by(answer, tiles) })
+}
+
+pub spec fn Draft.is_answered_by(self, answer: [Word], tiles: [Word]) -> Bool {
+  words = answer.filter(word => tiles.has(word))
+  is_permutation(words, tiles) and @goal.is_won_by(words)
 }
 
 // The first of these pages can be won, and whichever sentence wins it, so can all the rest.
 pub spec fn can_be_finished(drafts: [Draft], carried: [Word]) -> Bool {
   draft = drafts.first() else return true
   draft.suits(carried + draft.fresh) and every words: List<Word> {
-    if is_permutation(words, carried + draft.fresh) and draft.is_won_by(words) {
+    if is_permutation(words, carried + draft.fresh) and draft.goal.is_won_by(words) {
       can_be_finished(drafts[1..], words.filter(word => survives(words, word)))
     }
   }
@@ -71,7 +86,7 @@ pub fn every_route_works(drafts: [Draft], carried: [Word]) -> Bool {
   }
 
   prove every words: List<Word> {
-    if is_permutation(words, carried + draft.fresh) and draft.is_won_by(words) {
+    if is_permutation(words, carried + draft.fresh) and draft.goal.is_won_by(words) {
       can_be_finished(drafts[1..], words.filter(word => survives(words, word)))
     }
   } by {
@@ -87,7 +102,7 @@ pub fn every_route_works(drafts: [Draft], carried: [Word]) -> Bool {
 // stay.
 fn Draft.outcomes(self, tiles: [Word]) -> List<List<Word>> {
   claim every words: List<Word> {
-    if @is_won_by(words) and (every word in tiles { words.has(word) }) {
+    if @goal.is_won_by(words) and (every word in tiles { words.has(word) }) {
       result.has(tiles.filter(word => survives(words, word)))
     }
   }
@@ -107,7 +122,12 @@ proof fn order_is_ignored(drafts: [Draft], carried: [Word], reordered: [Word]) {
     tiles = carried + draft.fresh
     others = reordered + draft.fresh
     prove is_permutation(others, tiles)
-    filter_same(draft.answer, word => tiles.has(word), word => others.has(word))
+    prove every answer in draft.answers {
+      if draft.is_answered_by(answer, tiles) { draft.is_answered_by(answer, others) }
+    } by {
+      filter_same(answer, word => tiles.has(word), word => others.has(word))
+    }
+
     prove draft.suits(others)
   }
 }

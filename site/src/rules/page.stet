@@ -41,6 +41,14 @@ pub fn Goal.is_met_by(self, words: [Word]) -> Bool {
     and @wrongly_spared(words).is_empty()
 }
 
+// The same, but a mark on a word that isn't there is ignored.
+pub spec fn Goal.is_won_by(self, words: [Word]) -> Bool {
+  (any jobs: Reading { is_reading(words, jobs) }) and every word in words {
+    (if @to_save.has(word) { survives(words, word) })
+      and (if @to_lose.has(word) { not survives(words, word) })
+  }
+}
+
 pub type Page {
   pub readonly tiles: List<Word>,
   pub readonly goal: Goal,

@@ -42,7 +42,7 @@ fn deal_book(number: Int, edit dice: Rng) -> Book? {
   var drafts = List<Draft>(), carried = List<Word>(), unused = edible
   for size in tiles_on_each_page {
     draft = try deal_page(carried, size, unused, edit dice)
-    carried = survivors(draft.answer)
+    carried = survivors(draft.answers[0])
     unused.retain(word => not draft.fresh.has(word))
     drafts.push(draft)
   }
@@ -76,13 +76,11 @@ fn hardest_draft(carried: [Word], fresh: [Word]) -> Draft? {
 
   fair = answers.keys().filter(eaten => is_fair(goal_for(eaten, tiles), tiles))
   eaten = try fair.min_by(it => ease(answers[it]))
-  answer = answers[eaten][0]
   Draft {
     fresh,
     goal: goal_for(eaten, tiles),
-    answer,
+    answers: [answers[eaten][0]],
     note: note(carried, fresh),
-    nudge: nudge(answer),
   }
 }
 
@@ -108,11 +106,4 @@ fn note(carried: [Word], fresh: [Word]) -> Text {
   }
 
   "New on this page: {fresh.map(word => word.caps()).join(", ")}."
-}
-
-fn nudge(answer: [Word]) -> Text {
-  found = readings(answer)
-  verb = answer[found[0].find(:verb) else panic("a reading has a verb")].caps()
-  if found.size == 1 { return "Try {verb} as the verb." }
-  "Look for a sentence with {found.size} readings. In one of them, {verb} is the verb."
 }

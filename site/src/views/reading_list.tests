@@ -44,7 +44,7 @@ test "every word fits its tile and its place in a reading, at any width" {
   set_time_limit(120s)
   book = print_edition(each(3, 51, 203, 7165))
   tab = open_with(save_in(book, 4))
-  arrange(tab, spell(book.drafts[4].answer))
+  arrange(tab, spell(book.drafts[4].answers[0]))
   for width in [320, 360, 390, 600, 670, 700, 790, 1000, 1100, 1280] {
     tab.resize(width, 800)
     wait(1s)
