@@ -74,7 +74,7 @@ pub fn Page.of(tiles: [Word], goal: Goal, answer: [Word]) -> Page? {
       and goal.is_met_by(answer))
 
   if goal.to_save.is_empty() or goal.to_lose.is_empty() { return none }
-  if has_repeat(tiles) { return none }
+  if repeat_in(tiles) is not none { return none }
   if not uses_each_once(answer, tiles) or not goal.is_met_by(answer) { return none }
   Page { tiles, goal, answer }
 }
@@ -85,12 +85,13 @@ pub fn uses_each_once(words: [Word], tiles: [Word]) -> Bool {
   (words + tiles).all(word => words.count(it => it == word) == tiles.count(it => it == word))
 }
 
-fn has_repeat(words: [Word]) -> Bool {
-  claim result == not words.all_distinct(word => word)
+// A word that's there twice, if there is one.
+pub fn repeat_in(words: [Word]) -> Word? {
+  claim (result is none) == words.all_distinct(word => word)
 
   for at, word in words {
-    if words[..at].has(word) { return true }
+    if words[..at].has(word) { return word }
   }
 
-  false
+  none
 }

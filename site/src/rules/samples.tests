@@ -1,0 +1,21 @@
+// The pages that the tests of private books share.
+import ./hand { Plan }
+import ./model { tiles }
+import ./page { Goal }
+
+pub fn plan(fresh: Str, save: Str, lose: Str) -> Plan {
+  Plan { fresh: tiles(fresh), goal: Goal { to_save: tiles(save), to_lose: tiles(lose) } }
+}
+
+pub const bells_pages: List<Plan> = [
+  plan("THE SILVER GLASS RINGS", "SILVER", "GLASS"),
+  plan("CLEAR WARM", "SILVER", "WARM"),
+  plan("COLD", "SILVER CLEAR", "COLD"),
+]
+
+// DARK is unmarked on the first page, but no answer spares it.
+pub const dark_pages: List<Plan> =
+  [plan("THE LIGHT STONE FALLS DARK", "LIGHT", "STONE"), plan("DARK", "LIGHT", "DARK")]
+
+pub const long_pages: List<Plan> = [plan("TURNS RINGS LIGHT FAST NEAR LEFT WARM", "TURNS", "WARM")]
+  + ["COLD", "GOLD", "GREEN", "GLASS", "SILVER", "DARK", "WILD"].map(word => plan(word, "TURNS", word))
