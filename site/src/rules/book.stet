@@ -4,21 +4,28 @@ import ./page { Page, uses_each_once }
 import ./words { Word }
 import ./worm { survives, survivors }
 
-// A book that hasn't been checked yet.
-pub data Manuscript { id: Text, title: Text, drafts: List<Draft> }
+// A book that comes with its answers, and hasn't been checked yet.
+pub data Unbound { id: Text, title: Text, drafts: List<Draft> }
 
 pub type Book { pub readonly id: Text, pub readonly title: Text, pub readonly drafts: List<Draft> }
   // Every page can be won, whichever winning sentences came before it.
   claim not @drafts.is_empty() and can_be_finished(@drafts, [])
 
+pub fn Book.new(take id: Text, take title: Text, take drafts: List<Draft>) -> Book {
+  proved require not drafts.is_empty() and can_be_finished(drafts, [])
+  claim result.id == id and result.title == title and result.drafts == drafts
+
+  Book { id, title, drafts }
+}
+
 // Returns none if there are no pages, or if some win might lead to a page that has no answer.
-pub fn Manuscript.bind(self) -> Book? {
+pub fn Unbound.bind(self) -> Book? {
   claim if result is some(book) {
     book.id == @id and book.title == @title and book.drafts == @drafts
   }
 
   if @drafts.is_empty() or not every_route_works(@drafts, []) { return none }
-  Book { id: @id, title: @title, drafts: @drafts }
+  Book(@id, @title, @drafts)
 }
 
 // The sentence that won a page. It has a star if it took no hint and no spoiled dinner.

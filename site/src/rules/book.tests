@@ -40,7 +40,7 @@ fn draft(fresh: Str, save: Str, lose: Str, answer: Str) -> Draft {
   Draft { fresh: tiles(fresh), goal, answers: [tiles(answer)], note: "" }
 }
 
-fn can_bind(drafts: [Draft]) -> Bool { Manuscript { id: "", title: "", drafts }.bind() is not none }
+fn can_bind(drafts: [Draft]) -> Bool { Unbound { id: "", title: "", drafts }.bind() is not none }
 
 test "a book isn't bound if some win leads to a dead end" {
   // PAST is left to the player here, and the draft's own answer spares it.

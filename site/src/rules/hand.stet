@@ -1,5 +1,6 @@
 // A page of a manuscript, and the hands that it can really have. The author supplies no answer, so
 // every sentence that a hand can make is tried.
+import json { Json }
 import ./page { Goal, repeat_in }
 import ./search { sentences }
 import ./words { Word }
@@ -13,6 +14,8 @@ pub data Plan {
   note: Text = "",
 }
 
+Plan is Json
+
 pub type Fault = repeats(Word) | too_many_tiles | nothing_to_save | nothing_to_lose | no_answer
 
 pub type Finding = faulty(Fault) | winnable(answer_count: Int, answer: List<Word>)
@@ -21,6 +24,10 @@ pub type Finding = faulty(Fault) | winnable(answer_count: Int, answer: List<Word
 pub type Route = List<List<Word>>
 
 pub data Hand { tiles: List<Word>, route: Route, finding: Finding }
+
+pub fn Hand.answer(self) -> List<Word>? {
+  if @finding is :winnable(_, answer) { answer } else { none }
+}
 
 // Each set of survivors that can reach a page, with one route that brings it. The words stay in the
 // order that they joined the book, so that a set is listed once.

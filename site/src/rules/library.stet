@@ -1,5 +1,5 @@
 // The books on the shelf.
-import ./book { Book, Manuscript }
+import ./book { Book, Unbound }
 import ./draft { Draft }
 import ./page { Goal }
 
@@ -8,7 +8,7 @@ pub const books: List<Book> = [keep_the_light, giants_doubt, garden_path, rose].
   written => written.bind() else panic("a page of {written.title} may have no answer")
 )
 
-const keep_the_light = Manuscript {
+const keep_the_light = Unbound {
   id: "light",
   title: "Keep the Light",
   drafts: [
@@ -46,7 +46,7 @@ const keep_the_light = Manuscript {
   ],
 }
 
-const giants_doubt = Manuscript {
+const giants_doubt = Unbound {
   id: "giant",
   title: "The Giant's Doubt",
   drafts: [
@@ -93,7 +93,7 @@ const giants_doubt = Manuscript {
   ],
 }
 
-const garden_path = Manuscript {
+const garden_path = Unbound {
   id: "garden",
   title: "The Garden Path",
   drafts: [
@@ -130,7 +130,7 @@ const garden_path = Manuscript {
   ],
 }
 
-const rose = Manuscript {
+const rose = Unbound {
   id: "rose",
   title: "A Rose by Any Other Job",
   drafts: [

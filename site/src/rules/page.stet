@@ -1,10 +1,13 @@
 // One page of a book: its tiles, what has to become of them, and an arrangement that does it.
+import json { Json }
 import ./grammar { Reading, is_reading, readings }
 import ./words { Word }
 import ./worm { survives, survivors }
 
 // A word in neither list may be eaten or not.
 pub data Goal { to_save: List<Word>, to_lose: List<Word> }
+
+Goal is Json
 
 // The precious words that the worm would eat from this arrangement.
 pub fn Goal.wrongly_eaten(self, words: [Word]) -> List<Word> {

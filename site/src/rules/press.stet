@@ -1,7 +1,7 @@
 // The press prints new books. It deals some tiles, tries every sentence that they make, and asks
 // for the dinner that's hardest to arrange.
 import random { Rng }
-import ./book { Book, Manuscript }
+import ./book { Book, Unbound }
 import ./draft { Draft }
 import ./grammar { readings }
 import ./page { Goal }
@@ -47,7 +47,7 @@ fn deal_book(number: Int, edit dice: Rng) -> Book? {
     drafts.push(draft)
   }
 
-  Manuscript { id: "edition-{number}", title: edition_title(number), drafts }.bind()
+  Unbound { id: "edition-{number}", title: edition_title(number), drafts }.bind()
 }
 
 fn deal_page(carried: [Word], size: Int, unused: [Word], edit dice: Rng) -> Draft? {

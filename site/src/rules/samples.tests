@@ -1,5 +1,6 @@
 // The pages that the tests of private books share.
 import ./hand { Plan }
+import ./manuscript { Manuscript }
 import ./model { tiles }
 import ./page { Goal }
 
@@ -12,6 +13,12 @@ pub const bells_pages: List<Plan> = [
   plan("CLEAR WARM", "SILVER", "WARM"),
   plan("COLD", "SILVER CLEAR", "COLD"),
 ]
+
+pub const bells = Manuscript { title: "Bells", pages: bells_pages }
+
+pub fn bells_ending_with(page: Plan) -> Manuscript {
+  Manuscript { ..bells, pages: bells_pages[..2] + [page] }
+}
 
 // DARK is unmarked on the first page, but no answer spares it.
 pub const dark_pages: List<Plan> =

@@ -1,4 +1,5 @@
 // The dictionary: every word that can be on a tile, and the jobs that it can do.
+import json { Json }
 
 pub table Job | short: Str | with_article: Str {
   determiner  | "det"      | "a determiner"
@@ -91,6 +92,8 @@ pub table Word | noun: Noun? | verb: Verb?              | other_jobs: List<Job> 
   waves        | :many       | verb(:singular, :either) | []
   wild         | :one        | none                     | [:adjective]
 }
+
+Word is Json
 
 pub fn Word.can_be(self, job: Job) -> Bool {
   match job {

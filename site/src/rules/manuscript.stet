@@ -1,0 +1,77 @@
+// A book as a player writes it, and how that becomes one that can be played.
+import codec
+import json { Json }
+import sha256
+import unicode
+import ./book { Book }
+import ./draft { Draft }
+import ./hand { Plan, Ways, ways_onto_first_page }
+import ./page { Goal }
+import ./words { Word }
+
+// Characters are counted as code points, which no later version of Unicode can change.
+pub const longest_title = 40
+pub const longest_note = 200
+pub const most_pages = 8
+
+// It may be unfinished, so nothing here limits it.
+pub data Manuscript { title: Text = "", pages: List<Plan> = [Plan {}] }
+
+Manuscript is Json { is_saved = true }
+
+// A limit that isn't kept. `at` is the position of a page.
+pub type Slip = no_title | long_title | page_count | long_note(at: Size) | marked_twice(at: Size)
+
+pub fn Manuscript.trimmed_title(self) -> Text { unicode.trim(@title) }
+
+pub fn Manuscript.first_slip(self) -> Slip? {
+  length = @trimmed_title().char_count()
+  if length == 0 { return :no_title }
+  if length > longest_title { return :long_title }
+  if not (1 <= @pages.size <= most_pages) { return :page_count }
+  for at, page in @pages {
+    if page.note.char_count() > longest_note { return :long_note(at) }
+    if page.goal.to_save.any(word => page.goal.to_lose.has(word)) { return :marked_twice(at) }
+  }
+
+  none
+}
+
+// Two manuscripts are the same book when their fair copies are equal. Spaces round the title make
+// no difference, and nor does the order that the marks were made in.
+pub fn Manuscript.fair_copy(self) -> Manuscript {
+  Manuscript {
+    title: @trimmed_title(),
+    pages: @pages.map(page => Plan { ..page, goal: in_order(page.goal) }),
+  }
+}
+
+fn in_order(goal: Goal) -> Goal {
+  Goal {
+    to_save: Word.all.filter(word => goal.to_save.has(word)),
+    to_lose: Word.all.filter(word => goal.to_lose.has(word)),
+  }
+}
+
+// A place is saved under this, so it has to be the same in every later version.
+pub fn Manuscript.book_id(self) -> Text {
+  "private-{codec.hex(sha256.sha256(json.encode(@fair_copy())))}"
+}
+
+// Returns none if a limit isn't kept, or if some hand is faulty. It may take seconds.
+pub fn Manuscript.bind(self) -> Book? {
+  if @first_slip() is not none { return none }
+  fair = @fair_copy()
+  Book(@book_id(), fair.title, try draft_pages(fair.pages, ways_onto_first_page()))
+}
+
+// Gives each page an answer for each of its hands.
+fn draft_pages(pages: [Plan], ways: Ways) -> List<Draft>? {
+  page = pages.first() else return []
+  verdict = page.judge(ways)
+  if verdict.is_faulty() { return none }
+  answers = verdict.hands.filter_map(hand => hand.answer())
+  draft = Draft { fresh: page.fresh, goal: page.goal, answers, note: page.note }
+  later = try draft_pages(pages[1..], verdict.onward)
+  [draft] + later
+}
