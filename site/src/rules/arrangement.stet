@@ -20,6 +20,14 @@ pub fn Arrangement.new(page: Page) -> Arrangement {
     arrangement.move(word, 0)
   }
 
+  // A private book's page may be solved every way round. A word that comes last is eaten only after
+  // a verb such as TURNS, so an unwanted one is tried there after each of the others.
+  for word in page.tiles {
+    if not page.goal.is_met_by(arrangement.words) { break }
+    arrangement.move(word, page.tiles.size - 1)
+    arrangement.move(page.goal.to_lose[0], page.tiles.size - 1)
+  }
+
   arrangement
 }
 

@@ -43,3 +43,12 @@ test "a page doesn't begin solved, even if its tiles arrive that way" {
   page = Page.of(answer, Goal { to_save: [:giant, :calm], to_lose: [:cold] }, answer)
   expect spell(Arrangement(page else panic("no answer")).words) == "SHIPS THE GIANT WAVES CALM COLD"
 }
+
+test "a page doesn't begin solved, even if it's won however far its tiles are turned round" {
+  row = tiles("FELT WARM LIGHT TURNS")
+  goal = Goal { to_save: [:turns], to_lose: [:warm] }
+  at = each(0..4)
+  turned = row[at..] + row[..at]
+  page = Page.of(turned, goal, turned) else panic("it doesn't win")
+  expect not goal.is_met_by(Arrangement(page).words)
+}
