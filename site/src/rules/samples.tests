@@ -26,3 +26,9 @@ pub const dark_pages: List<Plan> =
 
 pub const long_pages: List<Plan> = [plan("TURNS RINGS LIGHT FAST NEAR LEFT WARM", "TURNS", "WARM")]
   + ["COLD", "GOLD", "GREEN", "GLASS", "SILVER", "DARK", "WILD"].map(word => plan(word, "TURNS", word))
+
+// A link that the first version with links gave, and the id that it saved that book's place under.
+const golden_link: Str = embed "../golden/link.txt"
+pub const first_link: Text = golden_link.lines()[0]
+pub const first_link_id: Text = golden_link.lines()[1]
+pub const awkward_title = "Bells & <b>Whistles</b> #1? 100% é"

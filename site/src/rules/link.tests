@@ -1,0 +1,31 @@
+import ./samples { awkward_title, bells, first_link, first_link_id }
+
+// If this fails, the change would break links that have been sent, or lose the places saved in
+// their books. Don't just write the new answers into golden/.
+test "the first link opens the book that it always has, under the same id" {
+  var written = Manuscript { ..bells, title: awkward_title }
+  written.pages[0].note = "\"Ding\"\n\\ / \t\u{1}🔔"
+  expect manuscript_in(first_link) == written.fair_copy()
+  expect fragment_for(written.fair_copy()) == first_link
+  expect written.bind()?.id == first_link_id
+}
+
+test "a link reads back, and has only letters and digits at its end" (written: Manuscript) {
+  fragment = fragment_for(written)
+  expect is_link(fragment) and manuscript_in(fragment) == written
+  expect fragment[fragment.size - 1] is 'a'..='z' | 'A'..='Z' | '0'..='9'
+}
+
+test "a link that's cut short anywhere is known for one, and holds no book" {
+  fragment = fragment_for(Manuscript { ..bells, title: each("B", "Be", "Bel") })
+  for size in 1..fragment.size {
+    expect is_link(fragment[..size]) and manuscript_in(fragment[..size]) is none
+  }
+}
+
+test "other fragments aren't links" { expect not is_link(each("", "folio", "books")) }
+
+test "a link with a word that isn't in the dictionary holds no book" {
+  text = json.encode(bells).replace("glass", "zebra")
+  expect manuscript_in(key + codec.base64_url(text)) is none
+}
