@@ -8,10 +8,12 @@ import ./views/ending { Ending }
 import ./views/guide { Guide }
 import ./views/margin { Margin }
 import ./views/shelf { Shelf }
+import ./views/study { Study }
 
 view Page() {
   var is_at_shelf = false
   var is_reading_guide = false
+  var is_writing = false
 
   <div class="table light">
     <header>
@@ -51,7 +53,8 @@ view Page() {
         }
       </div>
     </main>
-    if @is_at_shelf { <Shelf on.close={@is_at_shelf = false}/> }
+    if @is_at_shelf { <Shelf on.close={@is_at_shelf = false} on.write={@is_writing = true}/> }
+    if @is_writing { <Study on.close={@is_writing = false}/> }
     if @is_reading_guide {
       <Guide words={game.progress.page?.tiles else []} on.close={@is_reading_guide = false}/>
     }

@@ -19,6 +19,55 @@ pub data Manuscript { title: Text = "", pages: List<Plan> = [Plan {}] }
 
 Manuscript is Json { is_saved = true }
 
+pub fn Manuscript.add_page(edit self) {
+  if @pages.size < most_pages { @pages.push(Plan {}) }
+}
+
+// This and the next three do nothing if there's no such page, as when another tab has removed it.
+pub fn Manuscript.remove_page(edit self, at: Size) {
+  if at < @pages.size and @pages.size > 1 { _ = @pages.remove(at) }
+}
+
+pub fn Manuscript.set_note(edit self, at: Size, note: Str) {
+  if at < @pages.size { @pages[at].note = note }
+}
+
+// A word that's taken off the page takes its mark with it, unless an earlier page may send it here.
+pub fn Manuscript.set_fresh(edit self, at: Size, words: [Word]) {
+  if at >= @pages.size { return }
+  dropped = replace(edit @pages[at].fresh, words)
+  left = @words_for(at)
+  for word in dropped {
+    if not left.has(word) { @set_mark(at, word, none) }
+  }
+}
+
+pub type Mark = save | lose
+
+pub fn Manuscript.set_mark(edit self, at: Size, word: Word, mark: Mark?) {
+  if at >= @pages.size { return }
+  edit goal = @pages[at].goal
+  goal.to_save.retain(other => other != word)
+  goal.to_lose.retain(other => other != word)
+  if mark == :save { goal.to_save.push(word) }
+  if mark == :lose { goal.to_lose.push(word) }
+}
+
+// The words that may be on a page, as far as can be told without a search. So the author can mark
+// them at once, and on a page that can't be judged yet.
+pub fn Manuscript.words_for(self, at: Size) -> List<Word> {
+  var words = List<Word>()
+  for earlier, page in @pages[..=at] {
+    for word in page.fresh {
+      if not words.has(word) { words.push(word) }
+    }
+
+    if earlier < at { words.retain(word => not page.goal.to_lose.has(word)) }
+  }
+
+  words
+}
+
 // A limit that isn't kept. `at` is the position of a page.
 pub type Slip = no_title | long_title | page_count | long_note(at: Size) | marked_twice(at: Size)
 

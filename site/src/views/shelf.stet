@@ -4,9 +4,10 @@ import ../game
 import ../rules/book { Book }
 import ../rules/library { books }
 import ./back_numbers { BackNumbers }
+import ./private_press { PrivatePress }
 import ./standing { standing }
 
-pub view Shelf(on.close) {
+pub view Shelf(on.close, on.write) {
   <dialog.Dialog class="shelf" aria-label="The shelf" on.close={on.close()}>
     <header>
       <h2>"The shelf"</h2>
@@ -25,6 +26,12 @@ pub view Shelf(on.close) {
       }
     </div>
     <p>"The last book is fresh from the press. When you reach its end, the next is a new one."</p>
+    <PrivatePress
+      on.write={
+        on.write()
+        on.close()
+      }
+    />
     <BackNumbers
       on.open={
         game.open(value)

@@ -1,0 +1,45 @@
+// Steps that the page tests of private books share.
+import json
+import test_tabs { BrowserTab, open_blank_tab }
+import ./rules/hand { Plan }
+import ./rules/manuscript { Manuscript }
+
+pub const manuscript_key = "adjective-eater-manuscript"
+
+pub fn open_manuscript(tab: BrowserTab) {
+  tab.click("Books")
+  tab.click("Write a book")
+}
+
+// Fills in a blank page, with the keyboard.
+pub fn write_page(tab: BrowserTab, number: Int, page: Plan) {
+  for word in page.fresh {
+    tab.type("New words on page {number}", word.name)
+    tab.press("enter")
+  }
+
+  for word in page.goal.to_save { tab.press_in("Save {word.caps()} on page {number}", "space") }
+  for word in page.goal.to_lose { tab.press_in("Lose {word.caps()} on page {number}", "space") }
+}
+
+pub fn write(tab: BrowserTab, written: Manuscript) {
+  open_manuscript(tab)
+  tab.type("Title", written.title)
+  for at, page in written.pages {
+    if at > 0 { tab.press_in("Add a page", "enter") }
+    write_page(tab, at + 1, page)
+  }
+}
+
+// A tab in which this manuscript has been written already, and is open.
+pub fn open_written(written: Manuscript) -> BrowserTab {
+  tab = open_blank_tab()
+  tab.store(:local, manuscript_key, json.encode(written))
+  tab.visit("/")
+  open_manuscript(tab)
+  tab
+}
+
+pub fn stored_manuscript(tab: BrowserTab) -> Manuscript {
+  json.decode<Manuscript>(tab.stored(:local, manuscript_key) else "")
+}

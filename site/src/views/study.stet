@@ -1,0 +1,87 @@
+// Where a book is written.
+import icons { Icon }
+import widgets/dialog
+import ../rules/manuscript { longest_note, longest_title, most_pages }
+import ../writing
+import ./marks { Marks }
+import ./word_picker { WordPicker }
+
+pub view Study(on.close) {
+  live pages = writing.manuscript.pages
+
+  fn add_page() {
+    writing.add_page()
+    Window.focus("plan-{@pages.size - 1}")
+  }
+
+  fn remove_page(at: Size) {
+    writing.remove_page(at)
+    Window.focus("plan-{min(at, @pages.size - 1)}")
+  }
+
+  <dialog.Dialog class="study" aria-label="The manuscript" on.close={on.close()}>
+    <header>
+      <h2>"The manuscript"</h2>
+      <button class="ghost" on.click={on.close()}>"Close"</button>
+    </header>
+    <p class="advice">
+      "Choose each page's new words, and mark what's to be saved and lost. Whatever survives goes on "
+      "to the next page. The worm finds the answers."
+    </p>
+    <label class="title">
+      "Title"
+      <input
+        aria-label="Title"
+        aria-describedby="title-length"
+        autocomplete="off"
+        value={writing.manuscript.title}
+        on.input={writing.set_title(value)}
+      />
+      <Length id="title-length" text={writing.manuscript.trimmed_title()} most={longest_title}/>
+    </label>
+    for at, page in @pages key at {
+      <section class="plan" aria-labelledby="plan-{at}">
+        <header>
+          <h3 id="plan-{at}" tabindex="-1">"Page {at + 1}"</h3>
+          <button
+            class="ghost small"
+            aria-label="Remove page {at + 1}"
+            disabled={@pages.size == 1}
+            on.click={remove_page(at)}
+          >
+            <Icon name={icons.trash_2}/>"Remove"
+          </button>
+        </header>
+        <div class="stack">
+          <WordPicker at={at} words={page.fresh}/>
+          <Marks at={at} words={writing.manuscript.words_for(at)} goal={page.goal}/>
+          <label>
+            "Note (optional)"
+            <textarea
+              aria-label="Note on page {at + 1}"
+              aria-describedby="note-length-{at}"
+              value={page.note}
+              on.input={writing.set_note(at, value)}
+            ></textarea>
+            <Length id="note-length-{at}" text={page.note} most={longest_note}/>
+          </label>
+        </div>
+      </section>
+    }
+    <footer>
+      <button class="paper" disabled={@pages.size >= most_pages} on.click={add_page()}>
+        <Icon name={icons.plus}/>"Add a page"
+      </button>
+    </footer>
+  </dialog.Dialog>
+}
+
+// A field takes more than its limit, so that nothing that's typed or pasted is cut off unseen.
+view Length(text: Str, most: Int, ...small) {
+  count = text.char_count()
+
+  <small class.danger={count > most} ...>
+    "{count} of {most} characters"
+    if count > most { ", which is {count - most} too many" }
+  </small>
+}

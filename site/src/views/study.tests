@@ -1,0 +1,75 @@
+import test_tabs { BrowserTab, css, open_tab, role }
+import ../authoring { open_manuscript, open_written, stored_manuscript, write, write_page }
+import ../rules/manuscript { Manuscript }
+import ../rules/samples { bells, long_pages, plan }
+
+with test_tabs
+
+fn marked(tab: BrowserTab, mark: Str) -> List<Text> {
+  tab.texts(css(".marks li:has(.to-{mark}[aria-pressed=true]) strong"))
+}
+
+test "a manuscript that's written by keyboard is all there after a reload" {
+  set_time_limit(120s)
+  tab = open_tab("/")
+  write(tab, bells)
+  expect stored_manuscript(tab) == bells
+  tab.type("Note on page 2", "Ding.")
+  tab.reload()
+  open_manuscript(tab)
+  expect tab.value("Title") == "Bells" and tab.value("Note on page 2") == "Ding."
+  expect tab.texts(css(".chip")).join(" ").replace(" ×", "")
+    == "THE SILVER GLASS RINGS CLEAR WARM COLD"
+  expect marked(tab, "save") == ["SILVER", "SILVER", "SILVER", "CLEAR"]
+  expect marked(tab, "lose") == ["GLASS", "WARM", "COLD"]
+}
+
+test "the dictionary is offered with its jobs" {
+  tab = open_written(Manuscript {})
+  tab.type("New words on page 1", "Gl")
+  expect tab.texts(role(:option)) == ["GLASS adjective noun (singular)"]
+  tab.click(role(:option))
+  expect tab.texts(css(".marks .word span")) == ["adj", "noun"]
+}
+
+test "a word has one mark at most, which can be taken off again" {
+  tab = open_written(Manuscript { pages: bells.pages[..1] })
+  tab.click("Lose SILVER on page 1")
+  expect marked(tab, "save") == [] and marked(tab, "lose") == ["SILVER", "GLASS"]
+  tab.click("Lose GLASS on page 1")
+  expect marked(tab, "lose") == ["SILVER"]
+}
+
+test "a word that's taken off its page loses its mark there, and later marks stay in sight" {
+  tab = open_written(bells)
+  tab.click("Remove: CLEAR")
+  tab.click("Remove: WARM")
+  expect stored_manuscript(tab).pages[1..] == [plan("", "SILVER", ""), bells.pages[2]]
+  expect tab.texts(css(".marks li:has(em) strong")) == ["CLEAR"]
+  tab.click("Save CLEAR on page 3")
+  expect tab.count(css(".marks em")) == 0
+}
+
+test "pages can be removed down to the last, and added up to the eighth" {
+  set_time_limit(120s)
+  tab = open_written(Manuscript { pages: long_pages })
+  expect tab.is_disabled("Add a page")
+  tab.press_in("Remove page 2", "enter")
+  expect stored_manuscript(tab).pages == long_pages[..1] + long_pages[2..]
+  expect tab.is_focused(css("#plan-1"))
+  tab.press_in("Add a page", "enter")
+  expect tab.is_focused(css("#plan-7"))
+  write_page(tab, 8, long_pages[1])
+  for _ in 0..7 { tab.press_in("Remove page 1", "enter") }
+  expect stored_manuscript(tab).pages == [long_pages[1]] and tab.is_disabled("Remove page 1")
+}
+
+test "two tabs write in the one manuscript" {
+  (first, second) = (open_written(bells), open_tab("/"))
+  open_manuscript(second)
+  first.type("Title", "Chimes")
+  second.type("Note on page 1", "Ding.")
+  first.click("Remove page 3")
+  expect second.value("Title") == "Chimes" and first.value("Note on page 1") == "Ding."
+  expect second.count(css(".plan")) == 2
+}

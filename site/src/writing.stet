@@ -1,0 +1,23 @@
+// The manuscript. It's saved apart from the player's places, so that typing doesn't write those, and
+// moving a tile doesn't write this.
+import storage
+import ./rules/manuscript { Manuscript, Mark }
+import ./rules/words { Word }
+
+live slot = storage.slot("adjective-eater-manuscript", Manuscript {})
+
+pub live manuscript = @slot.value
+
+pub fn set_title(title: Str) { @slot.change(it => it.title = title) }
+
+pub fn add_page() { @slot.change(it => it.add_page()) }
+
+pub fn remove_page(at: Size) { @slot.change(it => it.remove_page(at)) }
+
+pub fn set_note(at: Size, note: Str) { @slot.change(it => it.set_note(at, note)) }
+
+pub fn set_fresh(at: Size, words: [Word]) { @slot.change(it => it.set_fresh(at, words)) }
+
+pub fn set_mark(at: Size, word: Word, mark: Mark?) {
+  @slot.change(it => it.set_mark(at, word, mark))
+}
