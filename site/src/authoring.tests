@@ -1,6 +1,6 @@
 // Steps that the page tests of private books share.
 import json
-import test_tabs { BrowserTab, open_blank_tab }
+import test_tabs { BrowserTab, becomes_true, css, open_blank_tab }
 import ./rules/hand { Plan }
 import ./rules/manuscript { Manuscript }
 
@@ -38,6 +38,10 @@ pub fn open_written(written: Manuscript) -> BrowserTab {
   tab.visit("/")
   open_manuscript(tab)
   tab
+}
+
+pub fn await_verdicts(tab: BrowserTab) {
+  expect becomes_true(60s, () => tab.count(css(".pending")) == 0)
 }
 
 pub fn stored_manuscript(tab: BrowserTab) -> Manuscript {

@@ -1,13 +1,16 @@
 // Where a book is written.
 import icons { Icon }
 import widgets/dialog
+import ../proofreader { proofreader }
 import ../rules/manuscript { longest_note, longest_title, most_pages }
 import ../writing
+import ./hands { Hands }
 import ./marks { Marks }
 import ./word_picker { WordPicker }
 
 pub view Study(on.close) {
   live pages = writing.manuscript.pages
+  live reader = proofreader(@pages)
 
   fn add_page() {
     writing.add_page()
@@ -65,6 +68,15 @@ pub view Study(on.close) {
             ></textarea>
             <Length id="note-length-{at}" text={page.note} most={longest_note}/>
           </label>
+        </div>
+        <div class="verdict">
+          if @reader.hands.get(at) is some(hands) {
+            <Hands at={at} hands={hands}/>
+          } else if @reader.faulty_page is some(faulty) {
+            <p>"This page isn't judged until page {faulty + 1} is mended."</p>
+          } else {
+            <p class="pending">"The worm is trying every sentence…"</p>
+          }
         </div>
       </section>
     }
