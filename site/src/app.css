@@ -17,6 +17,7 @@ nav button { border-color: rgb(243 217 139 / 0.4); background: none; box-shadow:
 nav button:hover { background: rgb(255 255 255 / 0.1); }
 
 .book {
+  position: relative;
   display: grid;
   grid-template-columns: 19rem minmax(0, 1fr);
   min-height: 42rem;
@@ -39,6 +40,12 @@ nav button:hover { background: rgb(255 255 255 / 0.1); }
   background: linear-gradient(to right, rgb(90 60 20 / 0.22), transparent 30px) var(--paper);
   box-shadow: 2px 2px 0 var(--rule), 4px 4px 0 var(--paper), 5px 5px 0 var(--rule);
 }
+
+/* The leaves are blank while a private book is opened. That's usually too quick to need a word. */
+.wait { position: absolute; inset: 9rem 1rem auto; max-width: none; margin: 0; color: var(--faded-ink); font: italic 1.2rem var(--font-heading); text-align: center; }
+.opening .wait { animation: appear 0.3s 0.3s backwards; }
+.opening :is(.left-leaf, .right-leaf) > :global(*) { visibility: hidden; }
+@keyframes appear { from { opacity: 0; } }
 
 @media (width < 62rem) {
   .table { padding: 4px 4px 16px; }

@@ -34,7 +34,10 @@ view Page() {
         </button>
       </nav>
     </header>
-    <main class="book">
+    <main class="book" class.opening={game.is_opening}>
+      <p class="wait" role="status">
+        if game.is_opening { "The worm is checking every page…" }
+      </p>
       <div class="left-leaf"><Margin progress={game.progress}/></div>
       <div class="right-leaf">
         if game.progress.page is some(page) {
@@ -53,7 +56,9 @@ view Page() {
         }
       </div>
     </main>
-    if @is_at_shelf { <Shelf on.close={@is_at_shelf = false} on.write={@is_writing = true}/> }
+    if @is_at_shelf {
+      <Shelf on.close={@is_at_shelf = false} on.write={@is_writing = true}/>
+    }
     if @is_writing { <Study on.close={@is_writing = false}/> }
     if @is_reading_guide {
       <Guide words={game.progress.page?.tiles else []} on.close={@is_reading_guide = false}/>

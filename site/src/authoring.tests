@@ -44,6 +44,30 @@ pub fn await_verdicts(tab: BrowserTab) {
   expect becomes_true(60s, () => tab.count(css(".pending")) == 0)
 }
 
+pub fn await_book(tab: BrowserTab) {
+  expect becomes_true(60s, () => tab.count(css(".study, .opening")) == 0)
+}
+
+pub fn bind(tab: BrowserTab) {
+  tab.press_in("Bind", "enter")
+  await_book(tab)
+}
+
+// A tab in which this book has just been bound.
+pub fn open_bound(written: Manuscript) -> BrowserTab {
+  tab = open_written(written)
+  bind(tab)
+  tab
+}
+
+// What the shelf lists under "Private press".
+pub fn private_books(tab: BrowserTab) -> List<Text> {
+  tab.click("Books")
+  rows = tab.texts(css(".private-book"))
+  tab.click("Close")
+  rows
+}
+
 pub fn stored_manuscript(tab: BrowserTab) -> Manuscript {
   json.decode<Manuscript>(tab.stored(:local, manuscript_key) else "")
 }

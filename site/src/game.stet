@@ -1,18 +1,34 @@
 // The book that's open, and the player's place in each of the others.
 import storage
+import worker
+import widgets/toasts
 import ./attempt { Attempt, Play }
+import ./private_shelf { PrivateShelf }
 import ./rules/book { Book, Line, Progress }
 import ./rules/library { books }
+import ./rules/manuscript { Manuscript }
 import ./rules/press { print_edition }
 import ./rules/words { Word }
 import ./saved { Saved }
 
 live slot = storage.slot("adjective-eater", Saved {}, on.outside_change: catch_up())
 
+// This is apart from the places, so that a move doesn't write it, and an older version's tab can't
+// drop it.
+live shelf = storage.slot("adjective-eater-private", PrivateShelf {})
+
+// By their ids, newest first.
+pub live private_books = Map.of(@shelf.value.books, book => (book.book_id(), book))
+
 live edition_number = @slot.value.edition
 pub live edition = print_edition(@edition_number)
 
 pub var progress = @slot.value.progress_in(last_opened())
+
+// The private book that this visit begins in, until it's bound. `progress` only stands in for it.
+var unresumed: Manuscript? = @private_books.get(@slot.value.open_book)
+
+pub live is_opening = @unresumed is not none or bind_and_open.running
 
 // This is a page ahead of `progress` from when the page is won until it's turned.
 var latest = @progress
@@ -72,15 +88,55 @@ pub fn progress_in(book: Book) -> Progress { @slot.value.progress_in(book) }
 
 pub fn back_numbers() -> List<Int> { @slot.value.back_numbers() }
 
-pub fn stars_in_edition(number: Int) -> List<Bool> { @slot.value.stars_in_edition(number) }
+pub fn stars_in(id: Str) -> List<Bool> { @slot.value.stars_in(id) }
 
 pub fn open(book: Book) {
+  bind_and_open.stop()
+  @unresumed = none
   @slot.change(it => it.open_book = copy book.id)
   if book.id != @progress.book.id { show(progress_in(book)) }
 }
 
-// After the last of the library's books, or a back number, comes the newest edition. After that the
-// press prints another.
+type Source = last_visit | the_shelf | author
+
+task resume_private_book {
+  if @unresumed is some(written) { bind_and_open(written, :last_visit) }
+}
+
+pub fn open_private(written: Manuscript) { bind_and_open(written, :the_shelf) }
+
+// Shelves the book if it's new, and opens it.
+pub fn publish(written: Manuscript) { bind_and_open(written, :author) }
+
+// Binding can take seconds, so it's done in a worker. The player may choose another book meanwhile.
+action bind_and_open(written: Manuscript, source: Source) {
+  restart if running
+
+  bound = if written.book_id() == @progress.book.id {
+    some(@progress.book)
+  } else {
+    await worker.run(() => written.bind()) else written.bind()
+  }
+
+  book = bound else {
+    toasts.show("That book breaks the rules, so it can't be opened.", kind: :error, duration: 12s)
+    if source == :last_visit { @unresumed = none }
+    if @unresumed is some(last) { bind_and_open(last, :last_visit) }
+    return
+  }
+
+  if source == :author { @shelf.change(it => it.add(written)) }
+  if source == :last_visit {
+    @unresumed = none
+    show(progress_in(book))
+  } else {
+    open(book)
+    Window.focus("folio")
+  }
+}
+
+// After the last of the library's books, a back number or a private book comes the newest edition.
+// After that the press prints another.
 pub fn open_next() {
   finished = copy @progress.book
   if books.find_where(book => book.id == finished.id) is some(at) {

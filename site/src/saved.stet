@@ -48,11 +48,9 @@ pub fn Saved.back_numbers(self) -> List<Int> {
   lower + higher.map(it => Int(it)).sorted_by(it => -it)
 }
 
-// Whether each page that's been won in an edition has its star. Printing is slow, so this takes the
-// saved lines on trust, as it can while an edition stays the same book for good.
-pub fn Saved.stars_in_edition(self, number: Int) -> List<Bool> {
-  @lines_in("edition-{number}").map(line => line.has_star)
-}
+// Whether each page that's been won in a book has its star. Printing and binding are slow, so this
+// takes the saved lines on trust, as it can while an id names the same book for good.
+pub fn Saved.stars_in(self, id: Str) -> List<Bool> { @lines_in(id).map(line => line.has_star) }
 
 fn Saved.lines_in(self, id: Str) -> List<SavedLine> { @bookmarks.get(id) else [] }
 

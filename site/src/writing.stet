@@ -1,5 +1,5 @@
-// The manuscript. It's saved apart from the player's places, so that typing doesn't write those, and
-// moving a tile doesn't write this.
+// The manuscript. It's saved apart from the player's places, so that typing doesn't write those,
+// and moving a tile doesn't write this.
 import storage
 import ./rules/manuscript { Manuscript, Mark }
 import ./rules/words { Word }

@@ -57,7 +57,8 @@ pub fn model_hands(pages: [Plan]) -> List<Map<List<Word>, Text>> {
 const nouns_and_verbs: List<Word> = [:turns, :rings, :falls]
 const edible: List<Word> = [:light, :fast, :near, :left, :warm, :cold, :gold, :dark, :felt, :old]
 
-// Random words are seldom a sentence, so these are dealt to give sound pages as well as faulty ones.
+// Random words are seldom a sentence, so these are dealt to give sound pages as well as faulty
+// ones.
 pub fn deal_pages(seed: Int) -> List<Plan> {
   var dice = random.new(seed), pages = List<Plan>()
   staple = nouns_and_verbs[dice.below(nouns_and_verbs.size)]

@@ -21,11 +21,15 @@ pub fn bells_ending_with(page: Plan) -> Manuscript {
 }
 
 // DARK is unmarked on the first page, but no answer spares it.
-pub const dark_pages: List<Plan> =
-  [plan("THE LIGHT STONE FALLS DARK", "LIGHT", "STONE"), plan("DARK", "LIGHT", "DARK")]
+pub const dark_pages: List<Plan> = [
+  plan("THE LIGHT STONE FALLS DARK", "LIGHT", "STONE"),
+  plan("DARK", "LIGHT", "DARK"),
+]
 
 pub const long_pages: List<Plan> = [plan("TURNS RINGS LIGHT FAST NEAR LEFT WARM", "TURNS", "WARM")]
-  + ["COLD", "GOLD", "GREEN", "GLASS", "SILVER", "DARK", "WILD"].map(word => plan(word, "TURNS", word))
+  + ["COLD", "GOLD", "GREEN", "GLASS", "SILVER", "DARK", "WILD"].map(
+    word => plan(word, "TURNS", word)
+  )
 
 // A link that the first version with links gave, and the id that it saved that book's place under.
 const golden_link: Str = embed "../golden/link.txt"

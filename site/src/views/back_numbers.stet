@@ -32,7 +32,7 @@ pub view BackNumbers(on.open: Book) {
           }
         >
           <strong>{edition_title(number)}</strong>
-          <small>{standing(game.stars_in_edition(number), edition_pages)}</small>
+          <small>{standing(game.stars_in("edition-{number}"), edition_pages)}</small>
         </button>
       </li>
     }

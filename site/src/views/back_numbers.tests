@@ -133,6 +133,8 @@ test "the keyboard reaches any of 500 back numbers" {
   set_time_limit(120s)
   tab = open_long_shelf()
   tab.press_in(css(".cover.binding-4"), "tab")
+  expect tab.is_focused("Write a book")
+  tab.press("tab")
   expect has_focus(tab, 500)
   for _ in 0..40 { tab.press("tab") }
   expect has_focus(tab, 460)

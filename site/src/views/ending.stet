@@ -12,7 +12,8 @@ pub view Ending(progress: Progress) {
     <Poem lines={progress.lines} class="verses"/>
     <div class="portrait"><Figure mood={:pleased} meals={progress.meals()}/></div>
     <p class="tally">
-      "The worm ate {progress.meals()} adjectives, and you earned {progress.stars()} of {progress.lines.size} stars."
+      "The worm ate {progress.meals().with_noun("adjective", "adjectives")}, and you earned "
+      "{progress.stars()} of {progress.lines.size.with_noun("star", "stars")}."
     </p>
     <div class="row">
       <button class="primary" on.click={game.open_next()}>"Open the next book"</button>

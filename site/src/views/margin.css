@@ -1,5 +1,6 @@
 .margin { display: flex; flex-direction: column; gap: 14px; height: 100%; font-family: var(--font-heading); }
-h2, p, dl, dd { margin: 0; }
+h2, p, dl, dd { margin: 0; overflow-wrap: anywhere; }
+.note:empty { display: none; }
 h2 { font-size: 1.7rem; line-height: 1.1; color: var(--leather); }
 
 .folio {

@@ -27,6 +27,10 @@ pub view Shelf(on.close, on.write) {
     </div>
     <p>"The last book is fresh from the press. When you reach its end, the next is a new one."</p>
     <PrivatePress
+      on.open={
+        game.open_private(value)
+        on.close()
+      }
       on.write={
         on.write()
         on.close()

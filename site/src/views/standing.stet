@@ -2,7 +2,8 @@
 
 // `stars` says whether each page that's been won has its star.
 pub fn standing(stars: [Bool], pages: Int) -> Text {
-  if stars.is_empty() { return "{pages} pages" }
+  if stars.is_empty() { return pages.with_noun("page", "pages") }
   if stars.size < pages { return "On page {stars.size + 1} of {pages}" }
-  "Finished, with {stars[..pages].count(has_star => has_star)} of {pages} stars"
+  earned = stars[..pages].count(has_star => has_star)
+  "Finished, with {earned} of {pages.with_noun("star", "stars")}"
 }

@@ -15,8 +15,12 @@ small.danger { color: var(--red); font-weight: 700; }
 .plan header { grid-column: 1 / -1; }
 .plan .stack { --gap: 10px; min-width: 0; }
 footer { display: flex; flex-wrap: wrap; align-items: center; justify-content: space-between; gap: 8px 16px; }
+footer button { min-height: 44px; }
+footer .primary { min-width: 8rem; }
+.readiness { margin-left: auto; }
 
 @media (width < 46rem) {
   .study { padding-inline: 12px; }
   .plan { grid-template-columns: minmax(0, 1fr); }
+  .readiness { order: 1; width: 100%; text-align: right; }
 }

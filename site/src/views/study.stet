@@ -1,8 +1,9 @@
 // Where a book is written.
 import icons { Icon }
 import widgets/dialog
+import ../game
 import ../proofreader { proofreader }
-import ../rules/manuscript { longest_note, longest_title, most_pages }
+import ../rules/manuscript { Slip, longest_note, longest_title, most_pages }
 import ../writing
 import ./hands { Hands }
 import ./marks { Marks }
@@ -11,6 +12,25 @@ import ./word_picker { WordPicker }
 pub view Study(on.close) {
   live pages = writing.manuscript.pages
   live reader = proofreader(@pages)
+
+  live obstacle = if writing.manuscript.first_slip() is some(slip) {
+    some(complaint(slip))
+  } else {
+    @reader.faulty_page.map(at => "Page {at + 1} has a faulty hand.")
+  }
+
+  // Bind may be chosen before the last page has been judged.
+  var is_binding = false
+
+  task bind_once_judged {
+    run while @is_binding
+
+    await until @reader.is_done
+    @is_binding = false
+    if @obstacle is not none { return }
+    game.publish(writing.manuscript)
+    on.close()
+  }
 
   fn add_page() {
     writing.add_page()
@@ -84,8 +104,36 @@ pub view Study(on.close) {
       <button class="paper" disabled={@pages.size >= most_pages} on.click={add_page()}>
         <Icon name={icons.plus}/>"Add a page"
       </button>
+      <p class="readiness" role="status">
+        {
+          @obstacle
+            else if @reader.is_done {
+              "Every hand can be won."
+            } else {
+              "The worm is still at work…"
+            }
+        }
+      </p>
+      <button
+        class="primary"
+        disabled={@obstacle is not none}
+        aria-busy={@is_binding}
+        on.click={@is_binding = true}
+      >
+        "Bind"
+      </button>
     </footer>
   </dialog.Dialog>
+}
+
+fn complaint(slip: Slip) -> Text {
+  match slip {
+    :no_title => "The book needs a title."
+    :long_title => "The title is too long."
+    :page_count => "A book has 1 to {most_pages} pages."
+    :long_note(at) => "The note on page {at + 1} is too long."
+    :marked_twice(at) => "A word on page {at + 1} is marked both Save and Lose."
+  }
 }
 
 // A field takes more than its limit, so that nothing that's typed or pasted is cut off unseen.

@@ -35,6 +35,8 @@ pub view WordPicker(at: Size, words: [Word]) {
 view Entry(word: Word) {
   <div class="entry">
     <strong>{word.caps()}</strong>
-    for job in word.jobs() { " " <span class="job-{job.name}">{explain(word, job)}</span> }
+    for job in word.jobs() {
+      " " <span class="job-{job.name}">{explain(word, job)}</span>
+    }
   </div>
 }
