@@ -34,6 +34,9 @@ body {
 button.paper { border: 1px solid var(--rule); background: #fffdf5; }
 button.paper:enabled:hover { background: var(--old-paper); }
 
+/* A question may quote a title that has no spaces. */
+dialog.confirm { overflow-wrap: anywhere; }
+
 /* These restyle extra/sortable. A tile draws itself, and its handle covers the whole of it. */
 .sortable.tiles { flex-wrap: nowrap; gap: 0; margin: 0; padding: 0; }
 .sortable.tiles .sortable-row {

@@ -5,6 +5,7 @@ import ./rules/hand { Plan }
 import ./rules/manuscript { Manuscript }
 
 pub const manuscript_key = "adjective-eater-manuscript"
+pub const shelf_key = "adjective-eater-private"
 
 pub fn open_manuscript(tab: BrowserTab) {
   tab.click("Books")
@@ -66,6 +67,12 @@ pub fn private_books(tab: BrowserTab) -> List<Text> {
   rows = tab.texts(css(".private-book"))
   tab.click("Close")
   rows
+}
+
+// Opens the shelf, and chooses a button of one of its private books, counting from 1.
+pub fn choose(tab: BrowserTab, row: Int, button: Str) {
+  tab.click("Books")
+  tab.press_in(css(".private-books li:nth-child({row}) button", text: button), "enter")
 }
 
 pub fn stored_manuscript(tab: BrowserTab) -> Manuscript {

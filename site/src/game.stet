@@ -6,7 +6,7 @@ import ./attempt { Attempt, Play }
 import ./private_shelf { PrivateShelf }
 import ./rules/book { Book, Line, Progress }
 import ./rules/library { books }
-import ./rules/manuscript { Manuscript }
+import ./rules/manuscript { Manuscript, is_private }
 import ./rules/press { print_edition }
 import ./rules/words { Word }
 import ./saved { Saved }
@@ -15,7 +15,8 @@ live slot = storage.slot("adjective-eater", Saved {}, on.outside_change: catch_u
 
 // This is apart from the places, so that a move doesn't write it, and an older version's tab can't
 // drop it.
-live shelf = storage.slot("adjective-eater-private", PrivateShelf {})
+live shelf =
+  storage.slot("adjective-eater-private", PrivateShelf {}, on.outside_change: close_if_removed())
 
 // By their ids, newest first.
 pub live private_books = Map.of(@shelf.value.books, book => (book.book_id(), book))
@@ -60,12 +61,26 @@ fn catch_up() {
   if theirs.lines != @latest.lines { show(theirs) }
 }
 
+fn is_removed(id: Str) -> Bool { is_private(id) and not @private_books.has(id) }
+
+fn close_if_removed() {
+  if is_removed(@progress.book.id) { show(progress_in(books[0])) }
+}
+
+// A tab that hasn't heard that its book was removed mustn't save a place in it again.
+fn is_still_open(id: Text) -> Bool {
+  if is_private(id) { @shelf.read_again() }
+  id == @progress.book.id
+}
+
 pub fn record(play: Play) {
+  if not is_still_open(copy @progress.book.id) { return }
   place = copy @progress
   @slot.change(it => it.record(place, play))
 }
 
 pub fn win(words: [Word]) {
+  if not is_still_open(copy @progress.book.id) { return }
   served_at = @sitting
 
   // If there's a save that this tab hasn't heard of, it has to catch up before it moves on.
@@ -99,7 +114,9 @@ pub fn open(book: Book) {
 
 type Source = last_visit | the_shelf | author
 
-task resume_private_book {
+task begin_visit { resume_last_visit() }
+
+fn resume_last_visit() {
   if @unresumed is some(written) { bind_and_open(written, :last_visit) }
 }
 
@@ -118,21 +135,26 @@ action bind_and_open(written: Manuscript, source: Source) {
     await worker.run(() => written.bind()) else written.bind()
   }
 
+  if source == :last_visit { @unresumed = none }
   book = bound else {
     toasts.show("That book breaks the rules, so it can't be opened.", kind: :error, duration: 12s)
-    if source == :last_visit { @unresumed = none }
-    if @unresumed is some(last) { bind_and_open(last, :last_visit) }
-    return
+    return resume_last_visit()
   }
 
   if source == :author { @shelf.change(it => it.add(written)) }
-  if source == :last_visit {
-    @unresumed = none
-    show(progress_in(book))
-  } else {
-    open(book)
-    Window.focus("folio")
-  }
+
+  // It may have been removed while it was being bound.
+  if is_removed(book.id) { return resume_last_visit() }
+  if source == :last_visit { return show(progress_in(book)) }
+  open(book)
+  Window.focus("folio")
+}
+
+pub fn remove(id: Text) {
+  was_open = id == (@unresumed?.book_id() else @progress.book.id)
+  @shelf.change(it => it.remove(id))
+  @slot.change(it => it.discard(id))
+  if was_open { open(books[0]) }
 }
 
 // After the last of the library's books, a back number or a private book comes the newest edition.
@@ -149,7 +171,9 @@ pub fn open_next() {
   Window.focus("folio")
 }
 
-pub fn start_again() {
+// Another book may have opened while the player was being asked, so this says which one they meant.
+pub fn start_again(id: Text) {
+  if not is_still_open(id) { return }
   book = copy @progress.book
   @slot.change(it => it.rub_out(book))
   show(Progress(book))

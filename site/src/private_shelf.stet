@@ -17,3 +17,9 @@ pub fn PrivateShelf.add(edit self, written: Manuscript) {
   book = written.fair_copy()
   if not @books.has(book) { @books.insert(0, book) }
 }
+
+pub fn PrivateShelf.remove(edit self, id: Str) {
+  claim @books == (old @books).filter(book => book.book_id() != id)
+
+  @books.retain(book => book.book_id() != id)
+}

@@ -161,3 +161,20 @@ pub fn Saved.rub_out(edit self, book: Book) {
   @bookmarks[book.id] = []
   _ = @attempts.swap_remove(book.id)
 }
+
+// Forgets a book that's been removed.
+pub fn Saved.discard(edit self, id: Str) {
+  // Nothing is left of it, and no other book is touched.
+  claim not @bookmarks.has(id) and not @attempts.has(id)
+  claim @open_book == if old @open_book == id { "" } else { old @open_book }
+  claim @edition == old @edition
+  claim every other: Text {
+    other == id
+      or (@bookmarks.get(other) == (old @bookmarks).get(other)
+        and @attempts.get(other) == (old @attempts).get(other))
+  }
+
+  if @open_book == id { @open_book = "" }
+  _ = @bookmarks.swap_remove(id)
+  _ = @attempts.swap_remove(id)
+}

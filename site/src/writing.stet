@@ -1,12 +1,22 @@
 // The manuscript. It's saved apart from the player's places, so that typing doesn't write those,
 // and moving a tile doesn't write this.
 import storage
+import ./rules/hand { Plan }
 import ./rules/manuscript { Manuscript, Mark }
 import ./rules/words { Word }
 
 live slot = storage.slot("adjective-eater-manuscript", Manuscript {})
 
 pub live manuscript = @slot.value
+
+// Whether there's work in the manuscript that a copy of this book would overwrite.
+pub fn would_lose_work(book: Manuscript) -> Bool {
+  @slot.read_again()
+  work = @manuscript.fair_copy()
+  work != book and not (work.title.is_empty() and work.pages.all(page => page == Plan {}))
+}
+
+pub fn start_from(book: Manuscript) { @slot.set(book) }
 
 pub fn set_title(title: Str) { @slot.change(it => it.title = title) }
 

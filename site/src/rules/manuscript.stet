@@ -102,9 +102,13 @@ fn in_order(goal: Goal) -> Goal {
   }
 }
 
+const id_prefix = "private-"
+
+pub fn is_private(book_id: Str) -> Bool { book_id.starts_with(id_prefix) }
+
 // A place is saved under this, so it has to be the same in every later version.
 pub fn Manuscript.book_id(self) -> Text {
-  "private-{codec.hex(sha256.sha256(json.encode(@fair_copy())))}"
+  id_prefix + codec.hex(sha256.sha256(json.encode(@fair_copy())))
 }
 
 // Returns none if a limit isn't kept, or if some hand is faulty. It may take seconds.

@@ -18,7 +18,9 @@ pub view Ending(progress: Progress) {
     <div class="row">
       <button class="primary" on.click={game.open_next()}>"Open the next book"</button>
       <button class="paper" on.click={await copy_poem(progress)}>"Copy the poem"</button>
-      <button class="paper" on.click={await start_again()}>"Start this book again"</button>
+      <button class="paper" on.click={await start_again(copy progress.book.id)}>
+        "Start this book again"
+      </button>
     </div>
   </section>
 }
@@ -33,9 +35,9 @@ fn copy_poem(progress: Progress) {
   }
 }
 
-fn start_again() {
+fn start_again(id: Text) {
   detail = "Its poem and its stars will be rubbed out."
   if await dialog.confirm("Start this book again?", detail: detail, accept: "Start again") {
-    game.start_again()
+    game.start_again(id)
   }
 }

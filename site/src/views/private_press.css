@@ -24,3 +24,5 @@ li { display: flex; flex-wrap: wrap; align-items: center; gap: 0 8px; margin: 0;
 
 strong { font: 700 1rem var(--font-heading); overflow-wrap: anywhere; }
 small { color: var(--faded-ink); font-size: 0.8rem; }
+[role="group"] { display: flex; flex-wrap: wrap; margin-left: auto; }
+[role="group"] button { min-height: 40px; color: var(--green); }

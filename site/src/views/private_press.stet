@@ -1,14 +1,35 @@
 // The part of the shelf that's for the books that players write. A book isn't bound again until
 // it's opened.
 import icons { Icon }
+import widgets/dialog
 import ../game
 import ../rules/manuscript { Manuscript }
+import ../writing
 import ./standing { standing }
 
 pub view PrivatePress(on.open: Manuscript, on.write) {
+  fn edit_a_copy(book: Manuscript) {
+    detail = "What's written there now will be replaced by a copy of “{book.title}”."
+    if writing.would_lose_work(book) {
+      if not await dialog.confirm(
+        "Overwrite the manuscript?",
+        detail: detail,
+        accept: "Overwrite",
+        is_destructive: true,
+      ) {
+        return
+      }
+    }
+
+    writing.start_from(book)
+    await on.write()
+  }
+
   <header>
     <h3 id="private-press-heading">"Private press"</h3>
-    <button class="paper" on.click={on.write()}><Icon name={icons.feather}/>"Write a book"</button>
+    <button id="write-a-book" class="paper" on.click={on.write()}>
+      <Icon name={icons.feather}/>"Write a book"
+    </button>
   </header>
   if game.private_books.is_empty() {
     <p>"The books that you bind, and those that you're sent, are kept here."</p>
@@ -18,6 +39,7 @@ pub view PrivatePress(on.open: Manuscript, on.write) {
     for id, book in game.private_books {
       <li>
         <button
+          id="book-{id}"
           class="plain private-book"
           aria-current={if game.progress.book.id == id { "true" }}
           on.click={on.open(book)}
@@ -26,7 +48,26 @@ pub view PrivatePress(on.open: Manuscript, on.write) {
           " "
           <small>{standing(game.stars_in(id), book.pages.size)}</small>
         </button>
+        <div role="group" aria-labelledby="book-{id}">
+          <button class="ghost small" on.click={await edit_a_copy(copy book)}>"Edit a copy"</button>
+          <button class="ghost small" on.click={await remove(copy id, copy book.title)}>
+            "Remove"
+          </button>
+        </div>
       </li>
     }
   </ul>
+}
+
+fn remove(id: Text, title: Text) {
+  detail = "“{title}” will leave the shelf, and your place in it and its stars will be rubbed out."
+  if await dialog.confirm(
+    "Remove this book?",
+    detail: detail,
+    accept: "Remove it",
+    is_destructive: true,
+  ) {
+    game.remove(id)
+    Window.focus("write-a-book")
+  }
 }

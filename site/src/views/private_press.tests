@@ -2,7 +2,7 @@ import json
 import test_tabs { BrowserTab, css, open_tab, wait }
 import ../authoring {
   await_book, await_verdicts, bind, open_bound, open_manuscript, open_written, private_books,
-  stored_manuscript,
+  shelf_key, stored_manuscript,
 }
 import ../playing { arrange, open_book, place, sentence, stars, win_with }
 import ../private_shelf { PrivateShelf }
@@ -118,7 +118,7 @@ test "a saved book that's been tampered with isn't opened" {
   set_time_limit(120s)
   tab = open_tab("/")
   books = [bells_ending_with(plan("SLOW", "SLOW", "SILVER"))]
-  tab.store(:local, "adjective-eater-private", json.encode(PrivateShelf { books }))
+  tab.store(:local, shelf_key, json.encode(PrivateShelf { books }))
   tab.click("Books")
   tab.click(css(".private-book"))
   await_book(tab)

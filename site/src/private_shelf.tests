@@ -1,0 +1,122 @@
+// Copying and removing private books.
+import json
+import test_tabs { BrowserTab, css, open_tab }
+import ./authoring {
+  await_book, bind, choose, manuscript_key, open_bound, open_manuscript, private_books, shelf_key,
+  stored_manuscript,
+}
+import ./playing { arrange, open_book, place, save_key, stars, win_with }
+import ./rules/hand { Plan }
+import ./rules/samples { bells }
+import ./saved { Saved }
+
+with test_tabs
+
+fn stored(tab: BrowserTab) -> Saved { json.decode<Saved>(tab.stored(:local, save_key) else "") }
+
+fn remove_book(tab: BrowserTab, row: Int) {
+  choose(tab, row, "Remove")
+  tab.press_in("Remove it", "enter")
+  expect tab.is_focused("Write a book")
+  tab.click("Close")
+}
+
+test "a changed copy is another book, the same one is listed once, and Remove takes just that" {
+  set_time_limit(120s)
+  tab = open_bound(bells)
+  win_with(tab, "THE GLASS SILVER RINGS")
+  choose(tab, 1, "Edit a copy")
+  tab.type("Note on page 1", "Ding.")
+  bind(tab)
+  both: List<Text> = ["Bells 3 pages", "Bells On page 2 of 3"]
+  expect private_books(tab) == both and tab.is_visible("Ding.")
+  open_manuscript(tab)
+  tab.type("Note on page 1", "")
+  bind(tab)
+  expect place(tab) == "Bells, Page 2 of 3" and private_books(tab) == both
+  remove_book(tab, 2)
+  expect place(tab) == "Keep the Light, Page 1 of 4"
+  tab.reload()
+  expect place(tab) == "Keep the Light, Page 1 of 4" and private_books(tab) == ["Bells 3 pages"]
+
+  // Its saved place has gone with it.
+  open_manuscript(tab)
+  bind(tab)
+  expect place(tab) == "Bells, Page 1 of 3"
+}
+
+test "Edit a copy asks only before it overwrites different work" {
+  set_time_limit(120s)
+  tab = open_bound(bells)
+  (work, asks) = each(
+    (Manuscript {}, false),
+    (Manuscript { ..bells, title: "Bells " }, false),
+    (Manuscript { pages: [Plan { note: "A start." }] }, true),
+  )
+  tab.store(:local, manuscript_key, json.encode(work), is_heard: false)
+  choose(tab, 1, "Edit a copy")
+  expect tab.is_visible("Overwrite the manuscript?") == asks
+  if asks {
+    tab.click("Cancel")
+    expect stored_manuscript(tab) == work
+    tab.click("Edit a copy")
+    tab.click("Overwrite")
+  }
+
+  expect tab.value("Title") == "Bells" and stored_manuscript(tab) == bells.fair_copy()
+}
+
+test "Remove asks first, and leaves the book that's open alone if that's another" {
+  set_time_limit(120s)
+  tab = open_bound(bells)
+  win_with(tab, "THE GLASS SILVER RINGS")
+  tab.click("Hint")
+  open_book(tab, "The Garden Path")
+  win_with(tab, "THE OLD MAN EMPTY BOATS")
+  choose(tab, 1, "Remove")
+  tab.click("Cancel")
+  expect tab.texts(css(".private-book")) == ["Bells On page 2 of 3"]
+  tab.click("Close")
+  remove_book(tab, 1)
+  tab.reload()
+  expect place(tab) == "The Garden Path, Page 2 of 4" and stars(tab) == [true]
+  expect stored(tab).bookmarks.keys() == ["garden"] and stored(tab).attempts.is_empty()
+}
+
+test "a book that another tab removes closes, and a question about it can't rub out the next one" {
+  set_time_limit(120s)
+  first = open_bound(Manuscript { ..bells, pages: bells.pages[..1] })
+  win_with(first, "THE GLASS SILVER RINGS")
+  first.click("Start this book again")
+  second = open_tab("/")
+  await_book(second)
+  remove_book(second, 1)
+  win_with(second, "THE STONE LIGHT FALLS")
+  first.click("Start again")
+  expect place(first) == "Keep the Light, Page 2 of 4" and stars(first) == [true]
+}
+
+test "a tab that missed a book's removal saves nothing in it" {
+  set_time_limit(120s)
+  tab = open_bound(bells)
+  arrange(tab, "THE GLASS SILVER RINGS")
+  tab.store(:local, shelf_key, json.encode(PrivateShelf {}), is_heard: false)
+  tab.store(:local, save_key, json.encode(Saved {}), is_heard: false)
+  tab.click(each("Hint", "Let the worm dine"))
+  expect place(tab) == "Keep the Light, Page 1 of 4" and stored(tab) == Saved {}
+  expect tab.is_visible("Let the worm dine")
+}
+
+test "a tab that missed another's book keeps it when it binds its own" {
+  set_time_limit(120s)
+  tab = open_bound(bells)
+  theirs = PrivateShelf {
+    books: [Manuscript { ..bells, title: "Theirs" }, bells].map(it => it.fair_copy()),
+  }
+
+  tab.store(:local, shelf_key, json.encode(theirs), is_heard: false)
+  open_manuscript(tab)
+  tab.type("Title", "Mine")
+  bind(tab)
+  expect private_books(tab) == ["Mine 3 pages", "Theirs 3 pages", "Bells 3 pages"]
+}
