@@ -2,6 +2,7 @@ import icons { Icon }
 import widgets/dialog
 import widgets/toasts
 import ./game
+import ./sending
 import ./sound
 import ./views/desk { Desk }
 import ./views/ending { Ending }
@@ -14,6 +15,16 @@ view Page() {
   var is_at_shelf = false
   var is_reading_guide = false
   var is_writing = false
+
+  // A link may also be pasted into a tab that's already open.
+  task follow_links {
+    run while sending.has_link
+
+    @is_at_shelf = false
+    @is_reading_guide = false
+    @is_writing = false
+    sending.follow_link()
+  }
 
   <div class="table light">
     <header>

@@ -26,3 +26,4 @@ strong { font: 700 1rem var(--font-heading); overflow-wrap: anywhere; }
 small { color: var(--faded-ink); font-size: 0.8rem; }
 [role="group"] { display: flex; flex-wrap: wrap; margin-left: auto; }
 [role="group"] button { min-height: 40px; color: var(--green); }
+label { width: 100%; padding: 0 8px 8px; }

@@ -2,12 +2,25 @@
 // it's opened.
 import icons { Icon }
 import widgets/dialog
+import widgets/toasts
 import ../game
 import ../rules/manuscript { Manuscript }
+import ../sending { link_to }
 import ../writing
 import ./standing { standing }
 
 pub view PrivatePress(on.open: Manuscript, on.write) {
+  // The id of a book whose link the browser wouldn't copy, and which is shown instead.
+  var uncopied: Text? = none
+
+  fn copy_link(id: Text, book: Manuscript) {
+    if await Clipboard.write(link_to(book)) {
+      toasts.show("The link is copied.", kind: :success)
+    } else {
+      @uncopied = id
+    }
+  }
+
   fn edit_a_copy(book: Manuscript) {
     detail = "What's written there now will be replaced by a copy of “{book.title}”."
     if writing.would_lose_work(book) {
@@ -49,11 +62,18 @@ pub view PrivatePress(on.open: Manuscript, on.write) {
           <small>{standing(game.stars_in(id), book.pages.size)}</small>
         </button>
         <div role="group" aria-labelledby="book-{id}">
+          <button class="ghost small" on.click={await copy_link(copy id, copy book)}>"Copy the link"</button>
           <button class="ghost small" on.click={await edit_a_copy(copy book)}>"Edit a copy"</button>
           <button class="ghost small" on.click={await remove(copy id, copy book.title)}>
             "Remove"
           </button>
         </div>
+        if @uncopied == id {
+          <label>
+            "This browser wouldn't copy the link, so copy it from here."
+            <input readonly autofocus value={link_to(book)}/>
+          </label>
+        }
       </li>
     }
   </ul>
