@@ -20,7 +20,10 @@ pub fn eats(words: [Word], at: Int) -> Bool {
 
   claim if result { 0 <= at < words.size and words[at].can_be(:adjective) }
 
-  found = readings(words)
+  all_agree(readings(words), at)
+}
+
+fn all_agree(found: [Reading], at: Int) -> Bool {
   not found.is_empty() and found.all(jobs => jobs.get(at) == :adjective)
 }
 
@@ -38,13 +41,14 @@ pub fn survivors(words: [Word]) -> List<Word> {
     result == words.filter(word => survives(words, word))
   }
 
+  found = readings(words)
   var left = List<Word>()
   for at, word in words {
     invariant if words.all_distinct(it => it) {
       left == words[..at].filter(it => survives(words, it))
     }
 
-    if not eats(words, at) { left.push(word) }
+    if not all_agree(found, at) { left.push(word) }
   }
 
   left
