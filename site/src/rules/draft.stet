@@ -20,12 +20,21 @@ pub fn Draft.lay_out(self, carried: [Word]) -> Page? {
   claim (result is not none) == @suits(carried + @fresh)
 
   tiles = carried + @fresh
-  goal = Goal { to_save: among(@goal.to_save, tiles), to_lose: among(@goal.to_lose, tiles) }
-  for answer in @answers {
-    if Page.of(tiles, goal, among(answer, tiles)) is some(page) { return page }
+  for at, answer in @answers {
+    invariant every tried in @answers[..at] { not @suits_with(tried, tiles) }
+
+    if @lay_out_with(answer, tiles) is some(page) { return page }
   }
 
   none
+}
+
+fn Draft.lay_out_with(self, answer: [Word], tiles: [Word]) -> Page? {
+  claim if result is some(page) { page.tiles == tiles and @sets_goal_of(page) }
+  claim (result is not none) == @suits_with(answer, tiles)
+
+  goal = Goal { to_save: among(@goal.to_save, tiles), to_lose: among(@goal.to_lose, tiles) }
+  Page.of(tiles, goal, among(answer, tiles))
 }
 
 // The first hint. If the author wrote none, it's worked out from the page's answer.
@@ -47,18 +56,18 @@ pub spec fn Draft.sets_goal_of(self, page: Page) -> Bool {
 
 fn among(words: [Word], tiles: [Word]) -> List<Word> { words.filter(word => tiles.has(word)) }
 
-// These tiles all differ, there's one to save and one to lose, and one of the draft's answers
-// wins with them.
 pub spec fn Draft.suits(self, tiles: [Word]) -> Bool {
+  any answer in @answers { @suits_with(answer, tiles) }
+}
+
+// These tiles all differ, there's one to save and one to lose, and this answer wins with them.
+pub spec fn Draft.suits_with(self, answer: [Word], tiles: [Word]) -> Bool {
+  words = answer.filter(word => tiles.has(word))
   tiles.all_distinct(word => word)
     and (any word in @goal.to_save { tiles.has(word) })
     and (any word in @goal.to_lose { tiles.has(word) })
-    and (any answer in @answers { @is_answered_by(answer, tiles) })
-}
-
-pub spec fn Draft.is_answered_by(self, answer: [Word], tiles: [Word]) -> Bool {
-  words = answer.filter(word => tiles.has(word))
-  is_permutation(words, tiles) and @goal.is_won_by(words)
+    and is_permutation(words, tiles)
+    and @goal.is_won_by(words)
 }
 
 // The first of these pages can be won, and whichever sentence wins it, so can all the rest.
@@ -114,7 +123,7 @@ fn Draft.outcomes(self, tiles: [Word]) -> List<List<Word>> {
   if @goal.to_save.has(first) or not first.can_be(:adjective) { kept } else { kept + without }
 }
 
-proof fn order_is_ignored(drafts: [Draft], carried: [Word], reordered: [Word]) {
+pub proof fn order_is_ignored(drafts: [Draft], carried: [Word], reordered: [Word]) {
   require is_permutation(reordered, carried), can_be_finished(drafts, carried)
   claim can_be_finished(drafts, reordered)
 
@@ -123,7 +132,7 @@ proof fn order_is_ignored(drafts: [Draft], carried: [Word], reordered: [Word]) {
     others = reordered + draft.fresh
     prove is_permutation(others, tiles)
     prove every answer in draft.answers {
-      if draft.is_answered_by(answer, tiles) { draft.is_answered_by(answer, others) }
+      if draft.suits_with(answer, tiles) { draft.suits_with(answer, others) }
     } by {
       filter_same(answer, word => tiles.has(word), word => others.has(word))
     }

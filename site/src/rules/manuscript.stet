@@ -4,10 +4,11 @@ import json { Json }
 import sha256
 import unicode
 import ./book { Book }
-import ./draft { Draft }
-import ./hand { Plan, Ways, ways_onto_first_page }
+import ./draft { Draft, can_be_finished, order_is_ignored }
+import ./hand { Plan, Ways, can_leave, is_sound, left_by, ways_onto_first_page, wins }
 import ./page { Goal }
 import ./words { Word }
+import ./worm { survives }
 
 // Characters are counted as code points, which no later version of Unicode can change.
 pub const longest_title = 40
@@ -73,7 +74,16 @@ pub type Slip = no_title | long_title | page_count | long_note(at: Size) | marke
 
 pub fn Manuscript.trimmed_title(self) -> Text { unicode.trim(@title) }
 
+pub spec fn Manuscript.keeps_limits(self) -> Bool {
+  1 <= @trimmed_title().char_count() <= 40 and 1 <= @pages.size <= 8 and every page in @pages {
+    page.note.char_count() <= 200
+      and every word in page.goal.to_save { not page.goal.to_lose.has(word) }
+  }
+}
+
 pub fn Manuscript.first_slip(self) -> Slip? {
+  claim (result is none) == @keeps_limits()
+
   length = @trimmed_title().char_count()
   if length == 0 { return :no_title }
   if length > longest_title { return :long_title }
@@ -95,7 +105,15 @@ pub fn Manuscript.fair_copy(self) -> Manuscript {
   }
 }
 
+spec fn have_same_marks(a: Goal, b: Goal) -> Bool {
+  every word: Word {
+    a.to_save.has(word) == b.to_save.has(word) and a.to_lose.has(word) == b.to_lose.has(word)
+  }
+}
+
 fn in_order(goal: Goal) -> Goal {
+  claim have_same_marks(result, goal)
+
   Goal {
     to_save: Word.all.filter(word => goal.to_save.has(word)),
     to_lose: Word.all.filter(word => goal.to_lose.has(word)),
@@ -111,20 +129,124 @@ pub fn Manuscript.book_id(self) -> Text {
   id_prefix + codec.hex(sha256.sha256(json.encode(@fair_copy())))
 }
 
+// None of these pages has a faulty hand, whichever sentences win those before it.
+pub spec fn has_no_faulty_hand(pages: [Plan], carried: [Word]) -> Bool {
+  page = pages.first() else return true
+  tiles = carried + page.fresh
+  is_sound(tiles, page.goal) and every words: List<Word> {
+    if wins(words, tiles, page.goal) { has_no_faulty_hand(pages[1..], left_by(words, tiles)) }
+  }
+}
+
 // Returns none if a limit isn't kept, or if some hand is faulty. It may take seconds.
 pub fn Manuscript.bind(self) -> Book? {
+  claim (result is not none) == (@keeps_limits() and has_no_faulty_hand(@pages, []))
+
+  // It's the book that was written.
+  claim if result is some(book) {
+    book.id == @book_id()
+      and book.title == @trimmed_title()
+      and book.drafts.size == @pages.size
+      and every at in 0..@pages.size {
+        (draft, page) = (book.drafts[at], @pages[at])
+        draft.fresh == page.fresh
+          and draft.note == page.note
+          and have_same_marks(draft.goal, page.goal)
+      }
+  }
+
   if @first_slip() is not none { return none }
   fair = @fair_copy()
+  proof only_marks_matter(fair.pages, @pages, [])
   Book(@book_id(), fair.title, try draft_pages(fair.pages, ways_onto_first_page()))
 }
 
 // Gives each page an answer for each of its hands.
 fn draft_pages(pages: [Plan], ways: Ways) -> List<Draft>? {
+  claim (result is not none) == (every carried, _ in ways { has_no_faulty_hand(pages, carried) })
+  claim if result is some(drafts) {
+    every carried, _ in ways { can_be_finished(drafts, carried) }
+  }
+
+  claim if result is some(drafts) {
+    drafts.size == pages.size and every at in 0..pages.size {
+      drafts[at].fresh == pages[at].fresh
+        and drafts[at].goal == pages[at].goal
+        and drafts[at].note == pages[at].note
+    }
+  }
+
   page = pages.first() else return []
   verdict = page.judge(ways)
   if verdict.is_faulty() { return none }
   answers = verdict.hands.filter_map(hand => hand.answer())
   draft = Draft { fresh: page.fresh, goal: page.goal, answers, note: page.note }
   later = try draft_pages(pages[1..], verdict.onward)
+  prove every carried, _ in ways {
+    has_no_faulty_hand(pages, carried) and can_be_finished([draft] + later, carried)
+  } by {
+    tiles = carried + page.fresh
+    prove every words: List<Word> {
+      if wins(words, tiles, page.goal) { verdict.onward.has(left_by(words, tiles)) }
+    } by {
+      prove can_leave(tiles, page.goal, left_by(words, tiles))
+    }
+
+    prove any answer in draft.answers { wins(answer, tiles, draft.goal) }
+    sound_page_leads_on(draft, later, carried)
+  }
+
   [draft] + later
+}
+
+proof fn sound_page_leads_on(draft: Draft, later: [Draft], carried: [Word]) {
+  spec tiles = carried + draft.fresh
+
+  require is_sound(tiles, draft.goal)
+  require any answer in draft.answers { wins(answer, tiles, draft.goal) }
+  require every words: List<Word> {
+    if wins(words, tiles, draft.goal) { can_be_finished(later, left_by(words, tiles)) }
+  }
+
+  claim can_be_finished([draft] + later, carried)
+
+  prove every answer in draft.answers {
+    if wins(answer, tiles, draft.goal) { draft.suits_with(answer, tiles) }
+  } by {
+    prove answer.filter(word => tiles.has(word)) == answer
+  }
+
+  prove every words: List<Word> {
+    if wins(words, tiles, draft.goal) {
+      can_be_finished(later, words.filter(word => survives(words, word)))
+    }
+  } by {
+    order_is_ignored(later, left_by(words, tiles), words.filter(word => survives(words, word)))
+  }
+
+  prove ([draft] + later)[1..] == later
+}
+
+proof fn only_marks_matter(pages: [Plan], others: [Plan], carried: [Word]) {
+  require pages.size == others.size
+  require every at in 0..pages.size {
+    pages[at].fresh == others[at].fresh and have_same_marks(pages[at].goal, others[at].goal)
+  }
+
+  claim has_no_faulty_hand(pages, carried) == has_no_faulty_hand(others, carried)
+
+  if pages.first() is some(page) {
+    tiles = carried + page.fresh
+    prove every words: List<Word> {
+      wins(words, tiles, page.goal) == wins(words, tiles, others[0].goal)
+    }
+
+    prove is_sound(tiles, page.goal) == is_sound(tiles, others[0].goal)
+    prove every words: List<Word> {
+      has_no_faulty_hand(pages[1..], left_by(words, tiles))
+        == has_no_faulty_hand(others[1..], left_by(words, tiles))
+    } by {
+      only_marks_matter(pages[1..], others[1..], left_by(words, tiles))
+    }
+  }
 }

@@ -62,7 +62,9 @@ pub view PrivatePress(on.open: Manuscript, on.write) {
           <small>{standing(game.stars_in(id), book.pages.size)}</small>
         </button>
         <div role="group" aria-labelledby="book-{id}">
-          <button class="ghost small" on.click={await copy_link(copy id, copy book)}>"Copy the link"</button>
+          <button class="ghost small" on.click={await copy_link(copy id, copy book)}>
+            "Copy the link"
+          </button>
           <button class="ghost small" on.click={await edit_a_copy(copy book)}>"Edit a copy"</button>
           <button class="ghost small" on.click={await remove(copy id, copy book.title)}>
             "Remove"
