@@ -20,9 +20,7 @@ pub fn Draft.lay_out(self, carried: [Word]) -> Page? {
   claim (result is not none) == @suits(carried + @fresh)
 
   tiles = carried + @fresh
-  for at, answer in @answers {
-    invariant every tried in @answers[..at] { not @suits_with(tried, tiles) }
-
+  for answer in @answers {
     if @lay_out_with(answer, tiles) is some(page) { return page }
   }
 

@@ -188,11 +188,8 @@ fn draft_pages(pages: [Plan], ways: Ways) -> List<Draft>? {
     tiles = carried + page.fresh
     prove every words: List<Word> {
       if wins(words, tiles, page.goal) { verdict.onward.has(left_by(words, tiles)) }
-    } by {
-      prove can_leave(tiles, page.goal, left_by(words, tiles))
     }
 
-    prove any answer in draft.answers { wins(answer, tiles, draft.goal) }
     sound_page_leads_on(draft, later, carried)
   }
 
@@ -212,8 +209,6 @@ proof fn sound_page_leads_on(draft: Draft, later: [Draft], carried: [Word]) {
 
   prove every answer in draft.answers {
     if wins(answer, tiles, draft.goal) { draft.suits_with(answer, tiles) }
-  } by {
-    prove answer.filter(word => tiles.has(word)) == answer
   }
 
   prove every words: List<Word> {
