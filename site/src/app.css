@@ -42,7 +42,7 @@ nav button:hover { background: rgb(255 255 255 / 0.1); }
 }
 
 /* The leaves are blank while a private book is opened. That's usually too quick to need a word. */
-.wait { position: absolute; inset: 9rem 1rem auto; max-width: none; margin: 0; color: var(--faded-ink); font: italic 1.2rem var(--font-heading); text-align: center; }
+.wait { position: absolute; inset: 17rem 1rem auto; max-width: none; margin: 0; color: var(--faded-ink); font: italic 1.2rem var(--font-heading); text-align: center; }
 .opening .wait { animation: appear 0.3s 0.3s backwards; }
 .opening :is(.left-leaf, .right-leaf) > :global(*) { visibility: hidden; }
 @keyframes appear { from { opacity: 0; } }

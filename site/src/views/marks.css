@@ -13,3 +13,9 @@ button[aria-pressed="true"] { border-style: solid; color: var(--ink); font-weigh
 .to-lose[aria-pressed="true"] { border-color: #8b8f94; background: #e4e4e2; }
 .to-save[aria-pressed="true"]::before { content: "♥\FE0E" / ""; }
 .to-lose[aria-pressed="true"]::before { content: "×" / ""; }
+
+@media (width < 46rem) {
+  .word { gap: 0 0.3em; font-size: 0.75rem; }
+  strong { min-width: 4.2rem; font-size: 0.95rem; }
+  button { width: 3.6rem; min-height: 36px; gap: 3px; }
+}

@@ -26,6 +26,7 @@ h3 small { margin-left: 0.4em; color: var(--faded-ink); font-size: 0.95rem; font
   font-size: 12px;
   line-height: 1.25;
   text-align: center;
+  white-space: normal;
 }
 .cell b { font: 700 14px var(--font-heading); }
 .job-adjective { background: var(--job) padding-box; color: white; }

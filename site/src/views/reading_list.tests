@@ -1,6 +1,9 @@
 import test_tabs { css, open_tab, role, wait }
+import ../authoring { open_bound }
 import ../playing { arrange, open_with, save_in, win_with }
+import ../rules/manuscript { Manuscript }
 import ../rules/press { print_edition }
+import ../rules/samples { plan }
 import ../rules/words { spell }
 
 with test_tabs
@@ -45,6 +48,19 @@ test "every word fits its tile and its place in a reading, at any width" {
   book = print_edition(each(3, 51, 203, 7165))
   tab = open_with(save_in(book, 4))
   arrange(tab, spell(book.drafts[4].answers[0]))
+  for width in [320, 360, 390, 600, 670, 700, 790, 1000, 1100, 1280] {
+    tab.resize(width, 800)
+    wait(1s)
+    expect not tab.overflows_horizontally(css("html, .tile, .cell"))
+  }
+}
+
+test "so does each of the dictionary's longest words, which a private book may put in one row" {
+  set_time_limit(120s)
+  row = "SECRET HOLLOW SILVER GUARDS DREAMS ROUND LEAVES"
+  tab = open_bound(Manuscript { title: "Wide", pages: [plan(row, "DREAMS", "SECRET")] })
+  arrange(tab, row)
+  expect tab.count(css(".cell")) == 7
   for width in [320, 360, 390, 600, 670, 700, 790, 1000, 1100, 1280] {
     tab.resize(width, 800)
     wait(1s)
