@@ -69,7 +69,11 @@ fn close_if_removed() {
 
 // A tab that hasn't heard that its book was removed mustn't save a place in it again.
 fn is_still_open(id: Text) -> Bool {
-  if is_private(id) { @shelf.read_again() }
+  if is_private(id) {
+    // A place is no use without its book, so a shelf that couldn't be saved is tried again.
+    if @shelf.has_failed { @shelf.change(_ => {}) } else { @shelf.read_again() }
+  }
+
   id == @progress.book.id
 }
 

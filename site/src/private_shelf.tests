@@ -2,8 +2,8 @@
 import json
 import test_tabs { BrowserTab, css, open_tab }
 import ./authoring {
-  await_book, bind, choose, manuscript_key, open_bound, open_manuscript, private_books, shelf_key,
-  stored_manuscript,
+  await_book, bind, choose, manuscript_key, open_bound, open_manuscript, open_written,
+  private_books, shelf_key, stored_manuscript,
 }
 import ./playing { arrange, open_book, place, save_key, stars, win_with }
 import ./rules/hand { Plan }
@@ -119,4 +119,21 @@ test "a tab that missed another's book keeps it when it binds its own" {
   tab.type("Title", "Mine")
   bind(tab)
   expect private_books(tab) == ["Mine 3 pages", "Theirs 3 pages", "Bells 3 pages"]
+}
+
+test "a book can be written, bound and played when the browser can't save it" {
+  set_time_limit(120s)
+  tab = open_written(bells)
+  tab.set_storage_full(true)
+  tab.type("Title", "Unsaved")
+  bind(tab)
+  win_with(tab, "THE GLASS SILVER RINGS")
+  expect place(tab) == "Unsaved, Page 2 of 3" and private_books(tab) == ["Unsaved On page 2 of 3"]
+
+  // The book is saved along with the next move that can be.
+  tab.set_storage_full(false)
+  tab.click("Shuffle")
+  tab.reload()
+  await_book(tab)
+  expect place(tab) == "Unsaved, Page 2 of 3"
 }

@@ -75,3 +75,12 @@ test "a manuscript binds just when the model finds no fault, and then no win is 
     }
   }
 }
+
+test "every word that can be on a page is offered for marking" (seed: Int) {
+  set_time_limit(120s)
+  written = Manuscript { pages: deal_pages(seed) }
+  for at, hands in model_hands(written.pages) {
+    offered = written.words_for(at)
+    for hand, _ in hands { expect hand.all(word => offered.has(word)) }
+  }
+}
