@@ -71,7 +71,11 @@ fn close_if_removed() {
 fn is_still_open(id: Text) -> Bool {
   if is_private(id) {
     // A place is no use without its book, so a shelf that couldn't be saved is tried again.
-    if @shelf.has_failed { @shelf.change(_ => {}) } else { @shelf.read_again() }
+    if @shelf.has_failed {
+      @shelf.change(_ => {})
+    } else {
+      @shelf.read_again()
+    }
   }
 
   id == @progress.book.id
