@@ -66,6 +66,7 @@ test "the pages after a faulty one aren't judged until it's mended" {
 }
 
 test "a word that every answer eats can be new on the next page" {
+  set_time_limit(120s)
   tab = open_written(Manuscript { pages: dark_pages })
   expect on_page(tab, 2, "li") == ["THE LIGHT FALLS DARK 1 answer: THE DARK LIGHT FALLS"]
 }

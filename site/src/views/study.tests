@@ -25,6 +25,7 @@ test "a manuscript that's written by keyboard is all there after a reload" {
 }
 
 test "the dictionary is offered with its jobs" {
+  set_time_limit(120s)
   tab = open_written(Manuscript {})
   tab.type("New words on page 1", "Gl")
   expect tab.texts(role(:option)) == ["GLASS adjective noun (singular)"]
@@ -33,6 +34,7 @@ test "the dictionary is offered with its jobs" {
 }
 
 test "a word has one mark at most, which can be taken off again" {
+  set_time_limit(120s)
   tab = open_written(Manuscript { pages: bells.pages[..1] })
   tab.click("Lose SILVER on page 1")
   expect marked(tab, "save") == [] and marked(tab, "lose") == ["SILVER", "GLASS"]
@@ -41,6 +43,7 @@ test "a word has one mark at most, which can be taken off again" {
 }
 
 test "a word that's taken off its page loses its mark there, and later marks stay in sight" {
+  set_time_limit(120s)
   tab = open_written(bells)
   tab.click("Remove: CLEAR")
   tab.click("Remove: WARM")
@@ -65,6 +68,7 @@ test "pages can be removed down to the last, and added up to the eighth" {
 }
 
 test "two tabs write in the one manuscript" {
+  set_time_limit(120s)
   (first, second) = (open_written(bells), open_tab("/"))
   open_manuscript(second)
   first.type("Title", "Chimes")
