@@ -49,6 +49,7 @@ The claims are about calls that return, and none is about what's drawn or about 
 "Write a book", on the shelf, opens the manuscript. There's one, and it's saved at every change.
 
 - It has a title of 1 to 40 characters, once trimmed, and 1 to 8 pages. A page has new words, a note of up to 200 characters, and marks on the words to save or to lose. No word has both marks, and a mark on an absent word is ignored.
+- Its words come from the dictionary's 64, which are offered in this order: THE, MY and HER, and then the rest alphabetically. Any of them can be marked, carried, hinted at, saved and sent.
 - A *hand* is a set of tiles that a page can really have: its new words, with the survivors of some way of winning the pages before. Each page shows its hands, each with its number of answers and one of them.
 - A hand is faulty if it has a word twice, more than seven tiles, nothing to save, nothing to lose, or no winning arrangement. The first page with a faulty hand shows it, the first of those reasons that applies, and a way to get there. Later pages aren't judged.
 - "Bind" works exactly when the limits are kept and no hand is faulty. It opens the book, and leaves the manuscript as it is. The shelf lists bound books under "Private press", newest first. They play like any other, with an edition's hints, and lead on to the newest edition.
@@ -76,6 +77,7 @@ These must always hold:
 - A back number's row is worked out from its saved lines without playing them again, so that the shelf needn't print it.
 - After Edition No. 1000000 the press goes back to No. 1. Higher editions that have a saved place stay listed.
 - An edition is printed again from its number each time. So whoever changes the dictionary, the grammar or the press has to see that every number still prints the same book.
+- So the press deals only the 56 words that it began with, even in editions that nobody has opened yet. HER, AMBER, MOON, PLAIN, SHADOWS, SINGS, SMOOTH and UNDER appear only in private books.
 - A title's or a note's characters are Unicode code points, so a flag counts as two. A field takes more than its limit, says so, and holds up Bind. A note isn't trimmed, and a page needn't have new words.
 - The order that marks were made in doesn't make another book. A private page lists them in the dictionary's order.
 - The author is offered a page's own words, and every earlier one that hasn't been marked Lose since. Taking a word off its page takes its mark there too. Any other mark on a word that has gone stays in sight, and stays a part of the book, until it's cleared.
