@@ -4,7 +4,7 @@
 import ./attempt { Deed }
 import ./glossary { explain }
 import ./rules/library { books }
-import ./rules/press { print_edition }
+import ./rules/press { print_edition, stock }
 import ./rules/search { sentences }
 import ./rules/words { Word }
 
@@ -18,8 +18,13 @@ fn entry(word: Word) -> Text {
 }
 
 // The press deals by position, so even a new word or a new order reprints every edition.
-test "the dictionary is the one that the editions were printed from" {
-  expect Word.all.map(word => entry(word)) == golden_dictionary.lines().map(line => Text(line))
+test "the press's words are the ones that the editions were printed from" {
+  expect stock.map(word => entry(word)) == golden_dictionary.lines().map(line => Text(line))
+}
+
+// A private book's id is worked out from its marks, in the dictionary's order.
+test "the dictionary still has its first words in their first order" {
+  expect Word.all.filter(word => stock.has(word)) == stock
 }
 
 // Plays a book by its own answers, and describes each page.

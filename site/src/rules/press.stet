@@ -14,11 +14,21 @@ pub const edition_pages = tiles_on_each_page.size
 const most_eaten = 2
 const most_deals = 50
 
-const edible = Word.all.filter(word => word.can_be(:adjective))
+// The words that the press deals. It picks them by position, so adding one here, or moving one,
+// would reprint every edition and lose players' places. The dictionary can grow without this.
+pub const stock: List<Word> = [
+  :the, :my, :bears, :blind, :boats, :brave, :calm, :clear, :cold, :dark, :deep, :dreams, :dry,
+  :empty, :falls, :fast, :felt, :flies, :free, :giant, :glass, :gold, :grave, :green, :guards,
+  :hollow, :iron, :leaves, :left, :light, :lost, :man, :near, :old, :open, :paper, :past, :quiet,
+  :rings, :rocks, :rose, :round, :sails, :salt, :secret, :ships, :silver, :slow, :stars, :still,
+  :stone, :tame, :turns, :warm, :waves, :wild,
+]
+
+const edible = stock.filter(word => word.can_be(:adjective))
 
 // A book begins with one of these, so that there's always a noun or a verb to build on.
 const staples =
-  Word.all.filter(word => word.can_be(:noun) and word.can_be(:verb) and not word.can_be(:adjective))
+  stock.filter(word => word.can_be(:noun) and word.can_be(:verb) and not word.can_be(:adjective))
 
 pub fn edition_title(number: Int) -> Text { "Edition No. {number}" }
 
