@@ -9,6 +9,7 @@ import ./rules/search { sentences }
 import ./rules/words { Word }
 
 const golden_dictionary: Str = embed "golden/dictionary.txt"
+const golden_later_words: Str = embed "golden/later_words.txt"
 const golden_books: Str = embed "golden/books.txt"
 
 const pinned_editions: List<Int> = List.filled_by(20, at => at + 1) + [100, 1000, 65_536, 1_000_000]
@@ -25,6 +26,11 @@ test "the press's words are the ones that the editions were printed from" {
 // A private book's id is worked out from its marks, in the dictionary's order.
 test "the dictionary still has its first words in their first order" {
   expect Word.all.filter(word => stock.has(word)) == stock
+}
+
+test "the words that came later have the jobs that private books were bound with" {
+  later = Word.all.filter(word => not stock.has(word))
+  expect later.map(word => entry(word)) == golden_later_words.lines().map(line => Text(line))
 }
 
 // Plays a book by its own answers, and describes each page.

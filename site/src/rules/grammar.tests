@@ -46,6 +46,8 @@ test "every order of some versatile words is read as the model reads it" {
     "THE BRAVE WAVES ROUND LIGHT NEAR",
     "MY THE OLD MAN FALLS FAST",
     "STARS NEAR GOLD PAST SALT LEFT",
+    "HER MOON SINGS UNDER AMBER SHADOWS",
+    "THE PLAIN SHADOWS SMOOTH AMBER UNDER",
   ] {
     for order in every_order(tiles(hand)) { expect_model_agrees(order) }
   }

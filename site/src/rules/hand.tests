@@ -1,6 +1,6 @@
-import ./hand_model { deal_pages, model_hands, model_win, sorted }
+import ./hand_model { deal_pages, model_hands, model_win, sorted, with_later_words }
 import ./model { tiles }
-import ./samples { bells_pages, dark_pages, long_pages, plan }
+import ./samples { bells_pages, dark_pages, long_pages, moonrise, plain_page, plan, wide_page }
 import ./words { spell }
 
 fn judge_all(pages: [Plan]) -> List<List<Hand>> {
@@ -40,6 +40,20 @@ test "Bells has one hand, then one, and then two" {
   ]
 }
 
+test "Moonrise has one hand on each page" {
+  judged = judge_all(moonrise.pages)
+  expect judged[0][0].finding == :winnable(1, tiles("THE AMBER MOON SINGS"))
+  expect judged.map(hands => summary(hands))
+    == [["THE MOON AMBER SINGS: 1"], ["THE MOON SINGS UNDER COLD STARS: 4"]]
+}
+
+test "a page of tricky words has just its own answers" {
+  answers = sentences(plain_page.fresh).filter(words => plain_page.goal.is_met_by(words))
+  expect answers.map(words => spell(words)).sorted()
+    == ["AMBER SHADOWS SMOOTH THE PLAIN", "SHADOWS SMOOTH THE AMBER PLAIN"]
+  expect [plain_page, wide_page].map(page => found(judge_all([page])[0][0])) == ["2", "192"]
+}
+
 test "a word that no answer spares is in no later hand, though it's unmarked" {
   judged = judge_all(dark_pages)
   expect found(judged[0][0]) == "2"
@@ -66,7 +80,7 @@ test "the longest book has 1,556 answers to its first page, and 14 hands on each
 
 test "the hands are the model's, each once, and their routes and answers really win" (seed: Int) {
   set_time_limit(120s)
-  pages = deal_pages(seed)
+  pages = each(deal_pages(seed), with_later_words(deal_pages(seed)))
   (judged, modeled) = (judge_all(pages), model_hands(pages))
   expect judged.map(hands => hands.size) == modeled.map(hands => hands.size)
   for at, hands in judged {

@@ -84,3 +84,26 @@ pub fn deal_pages(seed: Int) -> List<Plan> {
 
   pages
 }
+
+table later_word(word: Word) -> Word {
+  :the   => :her
+  :rings => :shadows
+  :falls => :sings
+  :cold  => :amber
+  :dark  => :plain
+  :warm  => :smooth
+  :old   => :moon
+  :felt  => :under
+  else   => word
+}
+
+// The same pages, with some of their words swapped for the eight that the press doesn't deal.
+pub fn with_later_words(pages: [Plan]) -> List<Plan> {
+  pages.map(page => Plan {
+    fresh: page.fresh.map(later_word),
+    goal: Goal {
+      to_save: page.goal.to_save.map(later_word),
+      to_lose: page.goal.to_lose.map(later_word),
+    },
+  })
+}

@@ -31,6 +31,14 @@ pub const long_pages: List<Plan> = [plan("TURNS RINGS LIGHT FAST NEAR LEFT WARM"
     word => plan(word, "TURNS", word)
   )
 
+pub const moonrise = Manuscript {
+  title: "Moonrise",
+  pages: [plan("THE MOON AMBER SINGS", "MOON", "AMBER"), plan("UNDER COLD STARS", "STARS", "COLD")],
+}
+
+pub const plain_page = plan("THE PLAIN SHADOWS SMOOTH AMBER", "PLAIN SMOOTH", "AMBER")
+pub const wide_page = plan("SHADOWS SMOOTH HOLLOW SILVER SECRET GUARDS AMBER", "SILVER", "HOLLOW")
+
 // A link that the first version with links gave, and the id that it saved that book's place under.
 const golden_link: Str = embed "../golden/link.txt"
 pub const first_link: Text = golden_link.lines()[0]

@@ -34,9 +34,13 @@ pub data Verb { form: Form, pattern: Pattern }
 
 fn verb(form: Form, pattern: Pattern) -> Verb? { Verb { form, pattern } }
 
+// Authors are offered the words in this order. A private book's id depends on it too, so a new word
+// may go anywhere, but no two may change places.
 pub table Word | noun: Noun? | verb: Verb?              | other_jobs: List<Job> {
   the          | none        | none                     | [:determiner]
   my           | none        | none                     | [:determiner]
+  her          | none        | none                     | [:determiner]
+  amber        | :stuff      | none                     | [:adjective]
   bears        | :many       | verb(:singular, :object) | []
   blind        | :the_many   | verb(:plural, :object)   | [:adjective]
   boats        | :many       | none                     | []
@@ -67,11 +71,13 @@ pub table Word | noun: Noun? | verb: Verb?              | other_jobs: List<Job> 
   light        | :stuff      | verb(:plural, :object)   | [:adjective]
   lost         | :the_many   | verb(:past, :either)     | [:adjective]
   man          | :one        | verb(:plural, :object)   | []
+  moon         | :one        | none                     | []
   near         | none        | verb(:plural, :object)   | [:adjective, :adverb, :preposition]
   old          | :the_many   | none                     | [:adjective]
   open         | none        | verb(:plural, :either)   | [:adjective]
   paper        | :stuff      | verb(:plural, :object)   | [:adjective]
   past         | :one        | none                     | [:adjective, :adverb, :preposition]
+  plain        | :one        | none                     | [:adjective]
   quiet        | :stuff      | verb(:plural, :object)   | [:adjective]
   rings        | :many       | verb(:singular, :either) | []
   rocks        | :many       | verb(:singular, :either) | []
@@ -80,14 +86,18 @@ pub table Word | noun: Noun? | verb: Verb?              | other_jobs: List<Job> 
   sails        | :many       | verb(:singular, :either) | []
   salt         | :stuff      | verb(:plural, :object)   | [:adjective]
   secret       | :one        | none                     | [:adjective]
+  shadows      | :many       | verb(:singular, :object) | []
   ships        | :many       | verb(:singular, :object) | []
   silver       | :stuff      | none                     | [:adjective]
+  sings        | none        | verb(:singular, :either) | []
   slow         | none        | verb(:plural, :either)   | [:adjective, :adverb]
+  smooth       | none        | verb(:plural, :object)   | [:adjective]
   stars        | :many       | none                     | []
   still        | none        | verb(:plural, :object)   | [:adjective, :adverb]
   stone        | :stuff      | verb(:plural, :object)   | [:adjective]
   tame         | none        | verb(:plural, :object)   | [:adjective]
   turns        | :many       | verb(:singular, :free)   | []
+  under        | none        | none                     | [:preposition]
   warm         | none        | verb(:plural, :either)   | [:adjective]
   waves        | :many       | verb(:singular, :either) | []
   wild         | :one        | none                     | [:adjective]

@@ -18,7 +18,12 @@ test "nothing is eaten from words that aren't a sentence" {
 }
 
 test "what's left is what the model would leave" {
-  for order in every_order(tiles("THE ROSE TURNS GOLD IRON COLD")) {
+  hand = each(
+    "THE ROSE TURNS GOLD IRON COLD",
+    "HER PLAIN SHADOWS SMOOTH AMBER SINGS",
+    "THE AMBER MOON SINGS UNDER SHADOWS",
+  )
+  for order in every_order(tiles(hand)) {
     found = model_readings(order)
     var left = List<Word>()
     for at, word in order {
