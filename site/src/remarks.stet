@@ -30,6 +30,7 @@ fn complaint(words: [Word], snag: Snag) -> Text {
     :unfinished => "It stops while I'm still waiting for {missing(snag)}."
     :disagrees => "As a verb, {word} doesn't agree with {opening}."
     :lacks_determiner => "As a noun, {word} needs a determiner such as THE."
+    :out_of_place if snag.read.is_empty() => "At the start I expected {wanted}, and not {word}."
     :out_of_place => "After {opening} I expected {wanted}, and not {word}."
   }
 }

@@ -19,6 +19,13 @@ test "the worm says why words aren't a sentence" {
   expect remark("STARS LIGHT THE") == "It stops while I'm still waiting for a noun."
 }
 
+test "the worm says so when the very first word can't begin a sentence" {
+  word = each("SINGS", "UNDER")
+  expect remark("{word} THE MOON")
+    == "At the start I expected a determiner, an adjective or a noun, and not {word}."
+  expect remark("MOON SINGS") == "As a noun, MOON needs a determiner such as THE."
+}
+
 test "the worm says why it eats or spares each word" {
   words = tiles("THE COLD GIANT WAVES CALM SHIPS")
   expect on_tasting(words, 1) == "COLD is an adjective in every reading. Delicious!"
