@@ -26,6 +26,13 @@ test "the worm says so when the very first word can't begin a sentence" {
   expect remark("MOON SINGS") == "As a noun, MOON needs a determiner such as THE."
 }
 
+test "the worm says that MOON needs a determiner, even after a word that might have been the noun" {
+  expect remark(each("AMBER MOON SINGS HER", "HER SHADOWS SMOOTH AMBER MOON"))
+    == "As a noun, MOON needs a determiner such as THE."
+  expect remark("STARS MOON")
+    == "After STARS I expected a verb, an adverb or a preposition, and not MOON."
+}
+
 test "the worm says why it eats or spares each word" {
   words = tiles("THE COLD GIANT WAVES CALM SHIPS")
   expect on_tasting(words, 1) == "COLD is an adjective in every reading. Delicious!"

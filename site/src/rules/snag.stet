@@ -33,7 +33,9 @@ fn likeliest(attempts: [Attempt]) -> Attempt {
 }
 
 fn stuck_at(word: Word, attempts: [Attempt]) -> Snag {
-  attempt = likeliest(attempts)
+  // MOON can only be a noun, so in AMBER MOON the player must mean AMBER as an adjective.
+  awaiting_noun = attempts.filter(it => word.jobs() == [:noun] and it.expected().has(:noun))
+  attempt = likeliest(if awaiting_noun.is_empty() { attempts } else { awaiting_noun })
   expected = attempt.expected()
   if expected.has(:verb) and word.can_be(:verb) { return attempt.snag(:disagrees) }
   if expected.has(:noun) and word.can_be(:noun) { return attempt.snag(:lacks_determiner) }
