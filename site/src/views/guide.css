@@ -8,6 +8,6 @@ ul { padding-left: 1.1em; }
 li { margin: 0 0 4px; }
 
 .glossary { display: block; margin: 0; }
-.glossary div { display: grid; grid-template-columns: 5rem 1fr; gap: 0; padding: 5px 0; border-top: 1px solid var(--rule); }
+.glossary div { display: grid; grid-template-columns: 6rem 1fr; gap: 0; padding: 5px 0; border-top: 1px solid var(--rule); }
 dt { color: var(--ink); font: 700 1rem var(--font-heading); }
 dd { grid-column: 2; margin: 0; color: var(--job); font-size: 0.85rem; line-height: 1.35; }

@@ -1,4 +1,7 @@
 import test_tabs { css, open_tab }
+import ../authoring { open_bound }
+import ../rules/manuscript { Manuscript }
+import ../rules/samples { wide_page }
 
 test "the guide explains the words that are on the page" with test_tabs {
   tab = open_tab("/")
@@ -13,4 +16,13 @@ test "the guide explains the words that are on the page" with test_tabs {
   ]
   tab.click("Close")
   expect tab.count(css(".glossary")) == 0
+}
+
+test "the longest words don't run into their jobs on a phone" with test_tabs {
+  set_time_limit(120s)
+  tab = open_bound(Manuscript { title: "Wide", pages: [wide_page] })
+  tab.resize(320, 800)
+  tab.click("Rules")
+  expect tab.texts(css(".glossary dt")).has("SHADOWS")
+  expect not tab.overflows_horizontally(css(".guide, .glossary dt"))
 }

@@ -3,7 +3,7 @@ import ../authoring { open_bound }
 import ../playing { arrange, open_with, save_in, win_with }
 import ../rules/manuscript { Manuscript }
 import ../rules/press { print_edition }
-import ../rules/samples { plan }
+import ../rules/samples { plan, wide_page }
 import ../rules/words { spell }
 
 with test_tabs
@@ -61,6 +61,26 @@ test "so does each of the dictionary's longest words, which a private book may p
   tab = open_bound(Manuscript { title: "Wide", pages: [plan(row, "DREAMS", "SECRET")] })
   arrange(tab, row)
   expect tab.count(css(".cell")) == 7
+  for width in [320, 360, 390, 600, 670, 700, 790, 1000, 1100, 1280] {
+    tab.resize(width, 800)
+    wait(1s)
+    expect not tab.overflows_horizontally(css("html, .tile, .cell"))
+  }
+}
+
+test "so does SHADOWS, in the longest rows of all and in a short one" {
+  set_time_limit(120s)
+  (page, row) = each(
+    (wide_page, "AMBER HOLLOW SECRET SILVER GUARDS SMOOTH SHADOWS"),
+    (
+      plan("SHADOWS SMOOTH HOLLOW SILVER UNDER GUARDS DREAMS", "SHADOWS", "HOLLOW"),
+      "SMOOTH SILVER UNDER SHADOWS GUARDS HOLLOW DREAMS",
+    ),
+    (plan("AMBER SHADOWS SINGS HER MOON", "MOON", "AMBER"), "HER AMBER MOON SINGS SHADOWS"),
+  )
+  tab = open_bound(Manuscript { title: "Wide", pages: [page] })
+  arrange(tab, row)
+  expect tab.texts(css("[role=tab]:first-child .cell b")).join(" ") == row
   for width in [320, 360, 390, 600, 670, 700, 790, 1000, 1100, 1280] {
     tab.resize(width, 800)
     wait(1s)

@@ -33,6 +33,15 @@ test "the dictionary is offered with its jobs" {
   expect tab.texts(css(".marks .word span")) == ["adj", "noun"]
 }
 
+test "no word that's offered runs into its jobs on a phone" {
+  set_time_limit(120s)
+  tab = open_written(Manuscript {})
+  tab.resize(320, 800)
+  tab.press_in("New words on page 1", "down")
+  expect tab.texts(css(".entry strong")).has("SHADOWS")
+  expect not tab.overflows_horizontally(css(".entry, .entry strong"))
+}
+
 test "a word has one mark at most, which can be taken off again" {
   set_time_limit(120s)
   tab = open_written(Manuscript { pages: bells.pages[..1] })
