@@ -1,7 +1,9 @@
 import test_tabs { BrowserTab, css, open_tab }
 import ./authoring { await_book, choose, open_bound, private_books, shelf_key }
-import ./playing { open_book, place, save_key, stars, win_with }
-import ./rules/samples { awkward_title, bells, bells_ending_with, first_link, first_link_id, plan }
+import ./playing { open_book, place, save_key, sentence, stars, win_with }
+import ./rules/samples {
+  awkward_title, bells, bells_ending_with, first_link, first_link_id, moonrise, plan,
+}
 
 with test_tabs
 
@@ -36,6 +38,32 @@ test "a link opens its book in another browser, at that browser's place, and onl
   open_book(reader, "The Garden Path")
   reader.reload()
   expect place(reader) == "The Garden Path, Page 1 of 4"
+}
+
+test "a book with the later words can be sent, and they're explained and hinted at" {
+  set_time_limit(120s)
+  fragment = copy_link(open_bound(moonrise)).cut_text("/#").1 else panic("no fragment")
+  reader = open_tab("/#{fragment}", browser: "reader")
+  await_book(reader)
+  expect place(reader) == "Moonrise, Page 1 of 2"
+  reader.click("Rules")
+  expect reader.texts(css(".glossary dt, .glossary dd")) == [
+    "AMBER",
+    "adjective",
+    "noun (singular)",
+    "MOON",
+    "noun (singular, needs a determiner)",
+    "SINGS",
+    "verb (singular subject, may have an object)",
+    "THE",
+    "determiner",
+  ]
+  reader.click("Close")
+  reader.click("Hint")
+  expect reader.texts(css(".hint")) == ["Try SINGS as the verb. (Another hint will move a word.)"]
+  reader.click("Hint")
+  expect sentence(reader) == "THE AMBER MOON SINGS"
+  expect reader.texts(css(".hint")) == ["This arrangement works."]
 }
 
 // The page's own code works out the id here, where link.tests runs it natively.

@@ -1,4 +1,6 @@
-import ./samples { awkward_title, bells, first_link, first_link_id }
+import ./samples { awkward_title, bells, first_link, first_link_id, moonrise }
+
+const later_link: Str = embed "../golden/later_link.txt"
 
 // If this fails, the change would break links that have been sent, or lose the places saved in
 // their books. Don't just write the new answers into golden/.
@@ -8,6 +10,19 @@ test "the first link opens the book that it always has, under the same id" {
   expect manuscript_in(first_link) == written.fair_copy()
   expect fragment_for(written.fair_copy()) == first_link
   expect written.bind()?.id == first_link_id
+}
+
+// An id depends on the order of the marks, so each later word is marked along with its neighbors.
+test "so does a link with the words that came later" {
+  var written = moonrise
+  written.pages[0].goal.to_lose.push(:bears)
+  written.pages[0].goal.to_save.extend([
+    :her, :plain, :shadows, :sings, :smooth, :under, :my, :man, :near, :past, :quiet, :secret,
+    :ships, :silver, :slow, :stars, :turns, :warm,
+  ])
+  [link, id] = later_link.lines() else panic("there's a link and an id")
+  expect manuscript_in(link) == written.fair_copy() and fragment_for(written.fair_copy()) == link
+  expect written.bind()?.id == id
 }
 
 test "a link reads back, and has only letters and digits at its end" (written: Manuscript) {
