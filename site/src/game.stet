@@ -1,4 +1,5 @@
 // The book that's open, and the player's place in each of the others.
+import json
 import storage
 import worker
 import widgets/toasts
@@ -16,7 +17,7 @@ live slot = storage.slot("adjective-eater", Saved {}, on.outside_change: catch_u
 // This is apart from the places, so that a move doesn't write it, and an older version's tab can't
 // drop it.
 live shelf =
-  storage.slot("adjective-eater-private", PrivateShelf {}, on.outside_change: close_if_removed())
+  storage.slot("adjective-eater-private", PrivateShelf {}, on.outside_change: follow_shelf())
 
 // By their ids, newest first.
 pub live private_books = Map.of(@shelf.value.books, book => (book.book_id(), book))
@@ -63,7 +64,20 @@ fn catch_up() {
 
 fn is_removed(id: Str) -> Bool { is_private(id) and not @private_books.has(id) }
 
-fn close_if_removed() {
+// A tab that's still running an older version can't read a shelf with a word that it doesn't know.
+// If it saves over one, the slot keeps that text under this key.
+const unread_shelf_key = "adjective-eater-private.unread"
+
+fn take_back_books() {
+  text = Storage.get(:local, unread_shelf_key) else return
+  earlier = json.try_decode<PrivateShelf>(text) else return
+  if @shelf.is_unreadable { return }
+  @shelf.change(it => it.take_back(earlier))
+  if not @shelf.has_failed { _ = Storage.set(:local, unread_shelf_key, none) }
+}
+
+fn follow_shelf() {
+  take_back_books()
   if is_removed(@progress.book.id) { show(progress_in(books[0])) }
 }
 
@@ -122,7 +136,12 @@ pub fn open(book: Book) {
 
 type Source = last_visit | the_shelf | author
 
-task begin_visit { resume_last_visit() }
+task begin_visit {
+  // The book that was last open may be one that's taken back.
+  take_back_books()
+  @unresumed = @private_books.get(@slot.value.open_book)
+  resume_last_visit()
+}
 
 fn resume_last_visit() {
   if @unresumed is some(written) { bind_and_open(written, :last_visit) }

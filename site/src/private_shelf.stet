@@ -18,6 +18,15 @@ pub fn PrivateShelf.add(edit self, written: Manuscript) {
   if not @books.has(book) { @books.insert(0, book) }
 }
 
+// Puts back the books of an earlier shelf, after any that have come since.
+pub fn PrivateShelf.take_back(edit self, earlier: PrivateShelf) {
+  claim every book: Manuscript {
+    @books.has(book) == ((old @books).has(book) or earlier.books.has(book))
+  }
+
+  @books = @books.filter(book => not earlier.books.has(book)) + earlier.books
+}
+
 pub fn PrivateShelf.remove(edit self, id: Str) {
   claim @books == (old @books).filter(book => book.book_id() != id)
 

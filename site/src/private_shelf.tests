@@ -7,7 +7,7 @@ import ./authoring {
 }
 import ./playing { arrange, open_book, place, save_key, stars, win_with }
 import ./rules/hand { Plan }
-import ./rules/samples { bells }
+import ./rules/samples { bells, moonrise }
 import ./saved { Saved }
 
 with test_tabs
@@ -136,4 +136,44 @@ test "a book can be written, bound and played when the browser can't save it" {
   tab.reload()
   await_book(tab)
   expect place(tab) == "Unsaved, Page 2 of 3"
+}
+
+// What a tab from before the later words leaves when it binds a book, having last read only Bells.
+fn bind_in_older_tab(tab: BrowserTab, is_heard: Bool) {
+  theirs = PrivateShelf {
+    books: [Manuscript { ..bells, title: "Theirs" }, bells].map(it => it.fair_copy()),
+  }
+
+  tab.store(:local, "{shelf_key}.unread", tab.stored(:local, shelf_key) else "", is_heard: is_heard)
+  tab.store(:local, shelf_key, json.encode(theirs), is_heard: is_heard)
+}
+
+test "a book that an older version's tab saved over comes back, until it's removed" {
+  set_time_limit(120s)
+  tab = open_written(moonrise)
+  tab.store(:local, shelf_key, json.encode(PrivateShelf { books: [bells.fair_copy()] }))
+  bind(tab)
+  win_with(tab, "THE AMBER MOON SINGS")
+  notices = each("at once", "at the next move", "at the next visit")
+  bind_in_older_tab(tab, notices == "at once")
+  if notices == "at the next move" { tab.click("Shuffle") }
+  if notices == "at the next visit" { tab.reload() }
+  await_book(tab)
+  expect private_books(tab) == ["Theirs 3 pages", "Moonrise On page 2 of 2", "Bells 3 pages"]
+  expect place(tab) == "Moonrise, Page 2 of 2" and stars(tab) == [true]
+  remove_book(tab, 2)
+  tab.reload()
+  expect private_books(tab) == ["Theirs 3 pages", "Bells 3 pages"]
+}
+
+test "no book is taken back over a shelf that can't be read, or from text that can't" {
+  set_time_limit(120s)
+  (good, bad) = (json.encode(PrivateShelf { books: [bells] }), Text(`{"books":[{"pages":7}]}`))
+  (kept, set_aside) = each((good, bad), (bad, good))
+  tab = open_tab("/")
+  tab.store(:local, shelf_key, kept)
+  tab.store(:local, "{shelf_key}.unread", set_aside)
+  tab.reload()
+  expect tab.stored(:local, shelf_key) == kept
+  expect tab.stored(:local, "{shelf_key}.unread") == set_aside
 }
