@@ -30,17 +30,17 @@ It's written in Stet, whose pages are experimental, and it has only been tried i
 | Each page has an arrangement that saves and loses the required words, whichever winning sentences came before it. | Checked whenever a book is bound: by the build for the written books, and as the page runs for an edition or a private book. A private book is checked again each time that it's opened, whether from the manuscript, a link or the browser's storage. It's proved, in `draft.stet`, `manuscript.stet` and `book.stet`, that no book can exist without passing, that passing covers every way of winning, and that turning a page can't panic, short of running out of stack. |
 | A manuscript binds exactly when it keeps the limits and no hand is faulty. | Proved, in `manuscript.stet`, `hand.stet` and `search.stet`, over every way of winning. So is that the book has the manuscript's trimmed title, and its notes, marks and new words. That the Bind button is offered at just those times is only tested. |
 | Each page of the manuscript shows its real hands. | It's proved, in `hand.stet`, that a page is found faulty just when one of its hands is, and that what goes on from a sound hand is just what its wins can leave. These are only tested, against a model that tries every order: that each hand is listed once, its number of answers, the answer and the reason that are shown, the way there, and that every word of it can be marked. Keeping the verdicts up to date as the author works is only tested too. |
-| A link opens the very book that was bound, in this version and every later one. | It's proved, in `link.stet`, that a link reads back as the manuscript that it was made from. That one cut short at any point is refused is only tested. `site/src/golden/link.txt` pins a link and its book's id, so a change to either format fails a test. |
+| A link opens the very book that was bound, in this version and every later one. | It's proved, in `link.stet`, that a link reads back as the manuscript that it was made from. That one cut short at any point is refused is only tested. `site/src/golden/` pins two links and their books' ids, one of them with the eight later words, so a change to either format fails a test. |
 | The same book is listed once and keeps its place, and any difference makes another. | It's proved, in `private_shelf.stet`, that shelving puts a book first if it's new, and otherwise changes nothing. Which differences count is only tested. A place is saved under the SHA-256 of its book, so this relies on no two books sharing one. |
 | An edition has five pages. | Proved of any edition that the press hands over, in `press.stet`. It deals again until it has a whole book that passes the check above. That it ever stops is only tested, for the first 40 editions and for generated numbers. |
 | A saved place is played again, up to its first line that doesn't win. | Proved, in `book.stet`. Writing it to the browser and reading it back are only tested. |
 | Saving a win never loses a page that was won, in any book, even from a tab that's behind. Saving a page in progress touches no won page, and starting a book again touches no other book. The press moves on only from its newest edition, and only when that's finished. | Proved of `keep`, `record`, `rub_out` and `move_on_from`, in `saved.stet`. So is that a win that follows from the saved place adds a line. That line's sentence, and that the game changes a place in no other way, are only tested. Two tabs that save within a few milliseconds can still lose one change. |
-| Only "Start this book again" and "Remove" take away a won page or its star, or put it out of reach. | The row above has the saving. It's proved, in `private_shelf.stet` and `saved.stet`, that removing a book forgets it, its place and its page in progress, and touches no other book. It's also proved, in `saved.stet`, that every edition with a saved place is the newest or a back number, and that the back numbers begin with all the lower numbers, newest first. Drawing the lists, what each row says, opening a book and asking first are only tested. |
+| Only "Start this book again" and "Remove" take away a won page or its star, or put it out of reach. | The row above has the saving. It's proved, in `private_shelf.stet` and `saved.stet`, that removing a book forgets it, its place and its page in progress, and touches no other book. It's also proved, in `saved.stet`, that every edition with a saved place is the newest or a back number, and that the back numbers begin with all the lower numbers, newest first. So is that taking back an earlier shelf keeps every book of both. Drawing the lists, what each row says, opening a book, asking first, and noticing that an older version's tab has saved over the shelf are only tested. |
 | A page earns its star only if it was won with no hint and no spoiled dinner since the book was last started, whatever reloads, books or tabs came between. | Proved of the save, in `saved.stet` and `attempt.stet`: a hint or a spoiled dinner that's recorded on the page in progress loses its star, a move doesn't, and that page's win is then saved without one. So is that the star is to be had after a win or a fresh start, and that a tab on another page or in another book changes nothing about it. That the desk records each hint and spoiled dinner is only tested, against a model with two tabs. If the browser can't save, the player gets a notice, and a reload forgets what wasn't saved. |
 | A page that comes back has each of its tiles exactly once. | Proved, whatever was saved, in `attempt.stet` and `arrangement.stet`. That it comes back in the player's order, with its hints, is only tested. |
 | The tiles don't move during dinner. | Only tested. A claim in `desk.stet` is checked after every event of every page test. |
 | Saves made by earlier versions still open. | `stet check` compares the saved types with those in `saved/`, and tests open old saves. |
-| An edition, once printed, is the same book for good, and no later version may cost a player a page that they've won. The dictionary may change, but only in a way that keeps this. | Only tested. `site/src/golden/` pins the dictionary, the written books and 24 editions, so a change to any of them fails a test. |
+| An edition, once printed, is the same book for good, and no later version may cost a player a page that they've won. The dictionary may change, but only in a way that keeps this. | Only tested. `site/src/golden/` pins the press's 56 words and their order, the jobs of all 64, the written books and 24 editions, so a change to any of them fails a test. |
 
 The claims are about calls that return, and none is about what's drawn or about what a view passes to the rules. These are only tested: the drawing of the trees, the list of readings, the worm's remarks, the Hint button, that a page doesn't begin solved, the stars that are shown, and the phone's layout. Showing a link that the browser won't copy was only tried by hand. Tests check which sound is chosen, and not how it sounds. Nothing checks that the dictionary is good English, or that the press's pages are hard.
 
@@ -84,6 +84,7 @@ These must always hold:
 - If several of a page's hands are faulty, each shows its reason, and the first shows the way there. Removing a page doesn't ask first.
 - "Edit a copy" doesn't ask if the manuscript is blank, or is that same book. Binding a book again doesn't move it up the shelf.
 - A link is taken out of the address as soon as it's read, and also works if it's pasted into an open tab. If the browser won't copy one, the shelf shows it.
+- A tab that's been open since before the eight later words can't read a shelf or a manuscript that has one. If it saves over the shelf, this version takes back every book that was there, even one that the older tab removed. If it's used to write, its manuscript replaces the newer one.
 - If another tab removes the book that's open, Keep the Light opens here too.
 - Hands are judged, and a private book is checked as it opens, in a worker. Meanwhile the leaves are blank, and choosing another book gives up on it. With 99 hands that took about 0.3 s in Chromium on a desktop. A book that's contrived to have 1,900 took 30 s, at every opening.
 - A private book's row, like a back number's, is worked out from its saved lines without playing them again.
