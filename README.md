@@ -17,32 +17,59 @@ It's written in Stet, whose pages are experimental, and it has only been tried i
 
 ## The rules that it keeps
 
+Each rule says which part of it is proved, and in which files. Three gaps are shared:
+
+- **The screen is only tested.** No proof covers what's drawn or said, or what a button does. That includes the trees, the list of readings, the worm's remarks, hints, stars, the shelf, asking first, Bind and the phone's layout.
+- **The browser's storage is only tested.** The proofs cover each change to a save. They don't cover writing it or reading it back, or that the game changes it in no other way. They count a page as won only if its saved sentence reads back. Two tabs that save within a few milliseconds can lose one change. If the browser can't save, the player gets a notice, and a reload forgets what wasn't saved.
+- **That the work ever ends is only tested,** whether that's a dinner, printing an edition or checking a book.
+
+### Sentences and the worm
+
 | Rule | How we know |
 |-|-|
-| The readings that are found are all the valid ones, once each, and no others. | Proved, in `grammar.stet`. "Valid" means accepted by that file's `step`. That `step` is the grammar that the Rules dialog describes is only tested, against a separate model, with every word at every stage of a sentence. |
-| The worm eats a word exactly when the words have a reading, and it's an adjective in every one. | Proved, in `worm.stet`. So is that it never eats a word that can't be an adjective. |
-| The words that are marked as eaten by the end of dinner are just those that don't survive. | Proved, in `dinner.stet`. So is that no survivor is marked along the way, and that the worm never passes a word that it eats without stopping, unless the player skips ahead. That it ever gets to the end, and drawing the marks, are only tested. |
-| A tree has every word once, in order. | Proved, in `structure.stet`. That every reading has a tree, with the phrases that the Rules dialog describes, is only tested, for every row of up to eight jobs that the grammar accepts. |
-| A page's words are all different, and every tile is used exactly once. | Proved of every page and arrangement, in `page.stet` and `arrangement.stet`. So is that a move puts its word in place and keeps the others in order, and that following the answer always puts more of the opening right, until all of it is. |
-| A page's tiles are the last page's survivors and its own new words. | Proved, in `book.stet`. |
-| A page's goal is the one that was written for it, less any word that isn't among its tiles. | Proved, in `draft.stet` and `book.stet`. That the written books leave out only PAST and LEFT, where the player has had them eaten, is tested for every way of winning. |
-| A page is won exactly when all its tiles make a sentence from which every word to save survives, and no word to lose does. | Proved, in `page.stet` and `book.stet`. |
-| Each page has an arrangement that saves and loses the required words, whichever winning sentences came before it. | Checked whenever a book is bound: by the build for the written books, and as the page runs for an edition or a private book. A private book is checked again each time that it's opened, whether from the manuscript, a link or the browser's storage. It's proved, in `draft.stet`, `manuscript.stet` and `book.stet`, that no book can exist without passing, that passing covers every way of winning, and that turning a page can't panic, short of running out of stack. |
-| A manuscript binds exactly when it keeps the limits and no hand is faulty. | Proved, in `manuscript.stet`, `hand.stet` and `search.stet`, over every way of winning. So is that the book has the manuscript's trimmed title, and its notes, marks and new words. That the Bind button is offered at just those times is only tested. |
-| Each page of the manuscript shows its real hands. | It's proved, in `hand.stet`, that a page is found faulty just when one of its hands is, and that what goes on from a sound hand is just what its wins can leave. These are only tested, against a model that tries every order: that each hand is listed once, its number of answers, the answer and the reason that are shown, the way there, and that every word of it can be marked. Keeping the verdicts up to date as the author works is only tested too. |
-| A link opens the very book that was bound, in this version and every later one. | It's proved, in `link.stet`, that a link reads back as the manuscript that it was made from. That one cut short at any point is refused is only tested. `site/src/golden/` pins two links and their books' ids, one of them with the eight later words, so a change to either format fails a test. |
-| The same book is listed once and keeps its place, and any difference makes another. | It's proved, in `private_shelf.stet`, that shelving puts a book first if it's new, and otherwise changes nothing. Which differences count is only tested. A place is saved under the SHA-256 of its book, so this relies on no two books sharing one. |
-| An edition has five pages. | Proved of any edition that the press hands over, in `press.stet`. It deals again until it has a whole book that passes the check above. That it ever stops is only tested, for the first 40 editions and for generated numbers. |
-| A saved place is played again, up to its first line that doesn't win. | Proved, in `book.stet`. Writing it to the browser and reading it back are only tested. |
-| Saving a win never loses a page that was won, in any book, even from a tab that's behind. Saving a page in progress touches no won page, and starting a book again touches no other book. The press moves on only from its newest edition, and only when that's finished. | Proved of `keep`, `record`, `rub_out` and `move_on_from`, in `saved.stet`. So is that a win that follows from the saved place adds a line. That line's sentence, and that the game changes a place in no other way, are only tested. Two tabs that save within a few milliseconds can still lose one change. |
-| Only "Start this book again" and "Remove" take away a won page or its star, or put it out of reach. | The row above has the saving. It's proved, in `private_shelf.stet` and `saved.stet`, that removing a book forgets it, its place and its page in progress, and touches no other book. It's also proved, in `saved.stet`, that every edition with a saved place is the newest or a back number, and that the back numbers begin with all the lower numbers, newest first. So is that taking back an earlier shelf keeps every book of both. Drawing the lists, what each row says, opening a book, asking first, and noticing that an older version's tab has saved over the shelf are only tested. |
-| A page earns its star only if it was won with no hint and no spoiled dinner since the book was last started, whatever reloads, books or tabs came between. | Proved of the save, in `saved.stet` and `attempt.stet`: a hint or a spoiled dinner that's recorded on the page in progress loses its star, a move doesn't, and that page's win is then saved without one. So is that the star is to be had after a win or a fresh start, and that a tab on another page or in another book changes nothing about it. That the desk records each hint and spoiled dinner is only tested, against a model with two tabs. If the browser can't save, the player gets a notice, and a reload forgets what wasn't saved. |
-| A page that comes back has each of its tiles exactly once. | Proved, whatever was saved, in `attempt.stet` and `arrangement.stet`. That it comes back in the player's order, with its hints, is only tested. |
-| The tiles don't move during dinner. | Only tested. A claim in `desk.stet` is checked after every event of every page test. |
-| Saves made by earlier versions still open. | `stet check` compares the saved types with those in `saved/`, and tests open old saves. |
-| An edition, once printed, is the same book for good, and no later version may cost a player a page that they've won. The dictionary may change, but only in a way that keeps this. | Only tested. `site/src/golden/` pins the press's 56 words and their order, the jobs of all 64, the written books and 24 editions, so a change to any of them fails a test. |
+| Every valid reading is found, once, and no other. | Proved of the grammar in `grammar.stet`. That this is the grammar that Rules describes is only tested, against a separate model. |
+| The worm eats a word exactly when the tiles make a sentence, and the word is an adjective in every reading. It never eats a word that can't be one. | Proved, in `worm.stet`. |
+| By the end of dinner, just the words that don't survive have been bitten. No survivor is bitten along the way, and the worm stops at each word that it eats, unless the player skips ahead. | Proved, in `dinner.stet`. |
+| A tree has every word once, in order. | Proved, in `structure.stet`. That every reading has a tree, with the right phrases, is only tested, for every reading of up to eight words. |
+| The tiles don't move during dinner. | Only tested. |
 
-The claims are about calls that return, and none is about what's drawn or about what a view passes to the rules. These are only tested: the drawing of the trees, the list of readings, the worm's remarks, the Hint button, that a page doesn't begin solved, the stars that are shown, and the phone's layout. Showing a link that the browser won't copy was only tried by hand. Tests check which sound is chosen, and not how it sounds. Nothing checks that the dictionary is good English, or that the press's pages are hard.
+### Pages and books
+
+| Rule | How we know |
+|-|-|
+| A page's words are all different, and every tile is used exactly once, even after a reload, whatever was saved. | Proved, in `page.stet`, `arrangement.stet` and `attempt.stet`. |
+| A move puts its word in place, and keeps the others in order. A hint that moves a word puts more of the answer's opening right. | Proved, in `arrangement.stet`. |
+| A page's tiles are the last page's survivors and its own new words. | Proved, in `book.stet`. |
+| A page asks you to save and lose the words that its author chose, less any that aren't among its tiles. | Proved, in `draft.stet` and `book.stet`. That only PAST and LEFT can drop out in the four written books is tested, for every way of winning. |
+| A page is won exactly when all its tiles make a sentence from which every word to save survives, and no word to lose does. | Proved, in `page.stet` and `book.stet`. |
+| Every page can be won, whichever winning sentences came before it. | Checked for each book: the written books by the build, an edition as it's printed, and a private book whenever it's opened. It's proved that the check covers every way of winning, that no book skips it, and that turning a page can't crash, short of running out of stack (`draft.stet`, `manuscript.stet`, `book.stet`). |
+| A page doesn't begin solved. | Only tested. |
+| An edition has five pages. | Proved, in `press.stet`. |
+
+### Private books
+
+"Books of your own", below, gives the limits and the faults. A *hand* is a set of tiles that a page can really have.
+
+| Rule | How we know |
+|-|-|
+| A manuscript binds exactly when it keeps the limits and no hand is faulty. The book has its title, notes, marks and new words. | Proved, in `manuscript.stet`, `hand.stet` and `search.stet`. |
+| Each page of the manuscript shows its real hands. | It's proved, in `hand.stet`, that a page is found faulty just when one of its hands is, and that it passes on just the words that its wins can leave. What the author sees is only tested: the list of hands, their answers and counts, the reason for a fault, the way there, the words that can be marked, and that it all stays up to date. |
+| A link opens the very book that was bound, in this version and every later one. | It's proved, in `link.stet`, that this version reads its own link back as the same manuscript. Taking it from the address, and refusing one that's cut short, are only tested. For later versions, tests pin two links. Showing a link that the browser won't copy was only tried by hand. |
+| The same book is listed once and keeps its place, and any difference makes another. | It's proved, in `private_shelf.stet`, that a new book goes first on the shelf, and that one that's there already changes nothing. Which differences count is only tested. A place is saved under its book's SHA-256, so this relies on no two books sharing one. |
+
+### What's saved
+
+| Rule | How we know |
+|-|-|
+| A book reopens after the last page that you won. | It's proved, in `book.stet`, that the saved sentences are played again, up to the first that doesn't win. That the tiles come back in your order, with your hints, is only tested. |
+| Saving a win or a move never loses a won page, in any book, even from a tab that's behind. | Proved, in `saved.stet`. So is that winning the next page adds a sentence to the save. That it's the right sentence is only tested. |
+| Only "Start this book again" and "Remove" take away a won page or its star, or put it out of reach. | Only tested as a whole. These parts are proved, in `saved.stet` and `private_shelf.stet`: neither button touches another book, "Remove" forgets all of its own, every edition that has a saved place is on the shelf, and taking back a shelf that an older version saved over keeps every book. |
+| The press prints another edition only when its newest is finished. The earlier ones are listed, newest first. | Proved, in `saved.stet`. |
+| A page earns its star only if it's won with no hint and no spoiled dinner since the book was last started, whatever reloads, books or tabs came between. | Proved once the hint or the dinner is recorded, in `saved.stet` and `attempt.stet`. That each one is recorded is only tested. It's also proved that moves cost nothing, that each new page has its star to be had, and that a tab in another book, or on another page, can't cost the star or give it back. |
+| Saves made by earlier versions still open. | `stet check` compares the saved types with those in `saved/`, and tests open old saves. |
+| An edition, once printed, is the same book for good, and no later version may cost a player a page that they've won. The dictionary may change, but only in a way that keeps this. | Only tested. `site/src/golden/` pins the press's 56 words and their order, the jobs of all 64, the written books and 24 editions. |
+
+Tests check which sound is chosen, and not how it sounds. Nothing checks that the dictionary is good English, or that the press's pages are hard.
 
 ## Books of your own
 
