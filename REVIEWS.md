@@ -1,5 +1,27 @@
 # Reviews
 
+## 2027-01-08, a second review, of efa7751
+
+I played the built site in Chromium, looking where the review below didn't, and found no new bug. Its bug is still there: a double click on page 1's "Remove" left one page of three.
+
+### For the owner to decide
+
+I saw each of these. They need a wait, from a slow book or a slow network, and none plainly breaks a stated rule.
+
+1. **Which manuscript should an early Bind bind?** I wrote the first four pages of the slow book below, chose Bind while the worm was still at work, and began a note. About 2.5 s later the manuscript closed as I typed, and the book was bound with the note "The last pag". A bound book never changes, so the author has to bind it again and remove the first.
+2. **Should closing the manuscript cancel an early Bind?** With the same four pages, I chose Bind and then pressed Escape. No book was bound, and there was no notice.
+3. **Should choosing another book drop a linked one?** With the worker's script held up for 3 s, I opened a link to Moonrise, and chose Books. Moonrise wasn't listed yet. I chose Keep the Light, and Moonrise was then neither on the shelf nor in the address, with no notice. README.md says that this gives up on opening a book, but not that a new one is lost. It's the loss in the first question below, without a reload.
+
+### What I tried
+
+- **What the author sees,** which is only tested, against a model of my own. I made random changes to marks, words and pages, earlier ones too, and put work back from another tab. In 320 states the model agreed about Bind and the 847 hands that were drawn, with their counts and answers, 307 reasons for a fault and 76 ways there.
+- **The four written books, and editions** 2, 3, 24 and 4242, won by the model's own sentences and not by hints, with a reload in each. All 38 pages gave their star, and none began solved. After shuffles, the number of readings was right, and each one's tree showed its jobs.
+- **A double click or tap that lands on something else,** at desktop, tablet and phone sizes. "Write a book" can lie over a page's "Remove", and a cover or a back number over Hint, but the second press of a double click was dropped each time. So was the second on a word's ×.
+- **Typing:** in the middle of a title, undo, an input method, half an emoji, a NUL, odd spaces, and 40 and 41 emoji. Each book that bound kept its title after a reload, and its id through its link.
+- **Addresses:** both pinned links, a link after a query string or with its = escaped, Back and Forward, and coming back to a cached tab after another had played and written.
+- **Interruptions:** a canceled touch, a right click on a tile, resizing during a drag, and Rules with a tile held. Giving up on a slow book six times didn't hold up the next. Also a worker that can't load, storage that's forbidden, and storage that another tab clears.
+- **Screens:** all 128 hands of a page can be reached at 320 wide. I also looked at a phone on its side, the longest title and note, dark mode and forced colors. Other browsers, a real phone and a screen reader weren't tried.
+
 ## 2027-01-08, of 6d1d862
 
 I played the built site in Chromium, and found one bug.
