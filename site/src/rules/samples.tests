@@ -16,6 +16,11 @@ pub const bells_pages: List<Plan> = [
 
 pub const bells = Manuscript { title: "Bells", pages: bells_pages }
 
+// Each page's note is its number.
+pub fn numbered(pages: [Plan]) -> List<Plan> {
+  List.filled_by(pages.size, at => Plan { ..pages[at], note: "{at + 1}" })
+}
+
 pub fn bells_ending_with(page: Plan) -> Manuscript {
   Manuscript { ..bells, pages: bells_pages[..2] + [page] }
 }
