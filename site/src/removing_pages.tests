@@ -1,8 +1,8 @@
 // One click, double click or tap removes one page of the manuscript at most.
 import test_tabs { BrowserTab, css, wait }
-import ./authoring { await_verdicts, open_manuscript, open_written, stored_manuscript }
+import ./authoring { await_verdicts, open_manuscript, open_written, shelf_key, stored_manuscript }
 import ./rules/manuscript { Manuscript }
-import ./rules/samples { bells, numbered }
+import ./rules/samples { bells, bells_pages, numbered, plan }
 
 with test_tabs
 
@@ -42,4 +42,38 @@ test "a double tap on Remove takes one page" {
   expect notes(tab) == ["1", "3"]
   expect tab.texts(css(".plan:nth-of-type(2) .hands li"))
     == ["THE SILVER RINGS COLD 1 answer: THE COLD SILVER RINGS"]
+}
+
+// The second tap is at the same point of the screen, whatever is there by then.
+fn double_tap(tab: BrowserTab, target: Str) {
+  tab.hover(target)
+  button = tab.bounding_box(target)
+  for _ in 0..2 {
+    study = tab.bounding_box(css(".study"))
+    tab.finger_down(css(".study"), button.x + 20.0 - study.x, button.y + 10.0 - study.y)
+    tab.finger_up()
+    wait(150ms)
+  }
+}
+
+const tall_page = plan("THE OLD MAN DRY GOLD IRON PAST NEAR SLOW WILD TAME SALT ROSE FELT", "", "")
+
+// The pages' heights and the window's size decide what moves under the pointer. It may be another
+// Remove, a mark, a field, Bind, or the backdrop, which closes the manuscript.
+test "a double click or tap on any page's Remove takes that page, and does nothing else" {
+  set_time_limit(120s)
+  pages = numbered(each(bells_pages, [tall_page, bells.pages[0]]))
+  at = each(0..pages.size)
+  (width, height, is_touch) =
+    each((1280, 900, false), (1920, 1080, false), (360, 800, true), (800, 1100, true))
+
+  tab = open_written(Manuscript { ..bells, pages })
+  tab.resize(width, height)
+  await_verdicts(tab)
+  button = "Remove page {at + 1}"
+  if is_touch { double_tap(tab, button) } else { tab.double_click(button) }
+  wait(1s)
+  expect stored_manuscript(tab).pages == pages[..at] + pages[at + 1..]
+  expect tab.count(css(".study")) == 1 and tab.stored(:local, shelf_key) is none
+  expect tab.is_focused(css("#plan-{min(at, pages.size - 2)}"))
 }
