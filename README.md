@@ -87,6 +87,7 @@ Tests check which sound is chosen, and not how it sounds. Nothing checks that th
 These must always hold:
 
 - Every book on the shelf can be finished, whichever winning sentences are played and wherever it came from. No manuscript that keeps the rules above is refused.
+- One click, double click or tap removes one page of the manuscript at most.
 - A link opens the very book that was bound, in this version and every later one.
 - Only "Start this book again" and "Remove" take away a won page or its star, and only in their own book.
 
@@ -108,7 +109,8 @@ These must always hold:
 - A title's or a note's characters are Unicode code points, so a flag counts as two. A field takes more than its limit, says so, and holds up Bind. A note isn't trimmed, and a page needn't have new words.
 - The order that marks were made in doesn't make another book. A private page lists them in the dictionary's order.
 - The author is offered a page's own words, and every earlier one that hasn't been marked Lose since. Taking a word off its page takes its mark there too. Any other mark on a word that has gone stays in sight, and stays a part of the book, until it's cleared.
-- If several of a page's hands are faulty, each shows its reason, and the first shows the way there. Removing a page doesn't ask first.
+- If several of a page's hands are faulty, each shows its reason, and the first shows the way there.
+- Removing a page doesn't ask first. The rest of a double click or tap on its "Remove" does nothing, whatever has moved under the pointer.
 - "Edit a copy" doesn't ask if the manuscript is blank, or is that same book. Binding a book again doesn't move it up the shelf.
 - A link is taken out of the address as soon as it's read, and also works if it's pasted into an open tab. If the browser won't copy one, the shelf shows it.
 - A tab that's been open since before the eight later words can't read a shelf or a manuscript that has one. If it saves over the shelf, this version takes back every book that was there, even one that the older tab removed. If it's used to write, its manuscript replaces the newer one.

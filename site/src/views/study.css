@@ -19,6 +19,9 @@ footer button { min-height: 44px; }
 footer .primary { min-width: 8rem; }
 .readiness { margin-left: auto; }
 
+/* A disabled button would hide the rest of a double click from the dialog. */
+button:disabled { pointer-events: none; }
+
 @media (width < 46rem) {
   .study { padding-inline: 12px; }
   .plan { grid-template-columns: minmax(0, 1fr); }

@@ -37,12 +37,27 @@ pub view Study(on.close) {
     Window.focus("plan-{@pages.size - 1}")
   }
 
-  fn remove_page(at: Size) {
+  // The click that last removed a page.
+  var removal: PointerEvent? = none
+
+  // The rest of its double click or tap mustn't focus or select what has moved under the pointer.
+  fn begin_press(press: PointerEvent) {
+    first = @removal else return
+    if is_double(first, press) { press.prevent_default() } else { @removal = none }
+  }
+
+  fn remove_page(at: Size, click: PointerEvent) {
+    @removal = click
     writing.remove_page(at)
     Window.focus("plan-{min(at, @pages.size - 1)}")
   }
 
-  <dialog.Dialog class="study" aria-label="The manuscript" on.close={on.close()}>
+  <dialog.Dialog
+    class="study"
+    aria-label="The manuscript"
+    on.close={on.close()}
+    on.mousedown={begin_press(event)}
+  >
     <header>
       <h2>"The manuscript"</h2>
       <button class="ghost" on.click={on.close()}>"Close"</button>
@@ -66,11 +81,14 @@ pub view Study(on.close) {
       <section class="plan" aria-labelledby="plan-{at}">
         <header>
           <h3 id="plan-{at}" tabindex="-1">"Page {at + 1}"</h3>
+          // The key makes each of these a new control once a page has gone, and Stet drops the rest
+          // of a double click or tap that lands on another control.
           <button
+            key={@pages.size}
             class="ghost small"
             aria-label="Remove page {at + 1}"
             disabled={@pages.size == 1}
-            on.click={remove_page(at)}
+            on.click={remove_page(at, event)}
           >
             <Icon name={icons.trash_2}/>"Remove"
           </button>
@@ -124,6 +142,14 @@ pub view Study(on.close) {
       </button>
     </footer>
   </dialog.Dialog>
+}
+
+// Not every browser counts taps, so this also goes by milliseconds and pixels.
+fn is_double(first: PointerEvent, second: PointerEvent) -> Bool {
+  if second.click_count > 1 { return true }
+  second.time_stamp - first.time_stamp < 500.0
+    and (second.client_x - first.client_x).abs() < 30.0
+    and (second.client_y - first.client_y).abs() < 30.0
 }
 
 fn complaint(slip: Slip) -> Text {
