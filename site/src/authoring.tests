@@ -1,6 +1,7 @@
 // Steps that the page tests of private books share.
 import json
 import test_tabs { BrowserTab, becomes_true, css, open_blank_tab }
+import ./private_shelf { PrivateShelf }
 import ./rules/hand { Plan }
 import ./rules/manuscript { Manuscript }
 
@@ -77,4 +78,8 @@ pub fn choose(tab: BrowserTab, row: Int, button: Str) {
 
 pub fn stored_manuscript(tab: BrowserTab) -> Manuscript {
   json.decode<Manuscript>(tab.stored(:local, manuscript_key) else "")
+}
+
+pub fn stored_books(tab: BrowserTab) -> List<Manuscript> {
+  json.decode<PrivateShelf>(tab.stored(:local, shelf_key) else `{}`).books
 }

@@ -22,6 +22,10 @@ pub fn place(tab: BrowserTab) -> Text { tab.texts(css(".margin h2, .folio")).joi
 
 pub fn speech(tab: BrowserTab) -> Text { tab.texts(css(".speech")).join("") }
 
+pub fn notices(tab: BrowserTab) -> List<Text> {
+  tab.texts(css(".toast")).map(text => text.strip_suffix(" ×") else text)
+}
+
 // Whether each page of the poem has its star.
 pub fn stars(tab: BrowserTab) -> List<Bool> {
   List.filled_by(

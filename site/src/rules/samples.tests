@@ -41,6 +41,17 @@ pub const moonrise = Manuscript {
   pages: [plan("THE MOON AMBER SINGS", "MOON", "AMBER"), plan("UNDER COLD STARS", "STARS", "COLD")],
 }
 
+// It takes about three seconds to check.
+pub const leaves = Manuscript {
+  title: "Leaves",
+  pages: [
+    plan("BRAVE CLEAR DRY LEAVES OLD OPEN SALT", "LEAVES", "OLD"),
+    plan("GLASS LIGHT SILVER WILD", "LEAVES", "WILD"),
+    plan("CALM FELT ROUND", "LEAVES", "ROUND"),
+    plan("IRON PLAIN STONE", "LEAVES", "PLAIN"),
+  ],
+}
+
 pub const plain_page = plan("THE PLAIN SHADOWS SMOOTH AMBER", "PLAIN SMOOTH", "AMBER")
 pub const wide_page = plan("SHADOWS SMOOTH HOLLOW SILVER SECRET GUARDS AMBER", "SILVER", "HOLLOW")
 
