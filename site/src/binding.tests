@@ -1,9 +1,14 @@
 // A bound book is exactly the manuscript on which Bind was chosen. A worker's job takes 10 ms of a
 // test's clock, which only moves in a wait, so the worm is at work until then.
-import test_tabs { BrowserTab, css, wait }
-import ./authoring { await_verdicts, bind, open_written, private_books, stored_books }
+import json
+import test_tabs { BrowserTab, css, open_tab, wait }
+import ./authoring {
+  await_verdicts, bind, manuscript_key, open_manuscript, open_written, private_books, stored_books,
+}
 import ./playing { notices, place }
-import ./rules/samples { leaves }
+import ./rules/link { fragment_for }
+import ./rules/manuscript { Manuscript }
+import ./rules/samples { bells, bells_ending_with, leaves, moonrise, plan }
 
 with test_tabs
 
@@ -37,4 +42,82 @@ test "Escape while Bind waits cancels it, and says so" {
   expect notices(tab) == [closed_notice] and private_books(tab) == []
   wait(1s)
   expect tab.count(css(".study")) == 0 and private_books(tab) == []
+}
+
+type Meanwhile =
+  | nothing
+  | bind_again
+  | search_for_a_word
+  | retitle
+  | change_and_change_back
+  | add_a_word
+  | add_a_page
+  | remove_a_page
+  | type_in_another_tab
+  | miss_another_tab
+  | close
+  | reload
+  | follow_a_link
+
+fn carry_out(tab: BrowserTab, step: Meanwhile) {
+  match step {
+    :nothing => {}
+    :bind_again => tab.press_in("Bind", "enter")
+    :search_for_a_word => tab.type("New words on page 1", "gl")
+    :retitle => tab.type("Title", "Chimes")
+    :change_and_change_back => for _ in 0..2 { tab.press_in("Save THE on page 1", "space") }
+    :add_a_word => {
+      tab.type("New words on page 3", "old")
+      tab.press("enter")
+    }
+    :add_a_page => tab.press_in("Add a page", "enter")
+    :remove_a_page => tab.press_in("Remove page 3", "enter")
+    :type_in_another_tab => {
+      other = open_tab("/")
+      open_manuscript(other)
+      other.type("Note on page 1", "Ding.")
+    }
+    :miss_another_tab => tab.store(:local, manuscript_key, json.encode(moonrise), is_heard: false)
+    :close => tab.click("Close")
+    :reload => tab.reload()
+    :follow_a_link => tab.visit("/#{fragment_for(moonrise)}")
+  }
+}
+
+test "whatever happens while Bind waits, it binds what was chosen or says that it bound nothing" {
+  set_time_limit(120s)
+  step = each(Meanwhile.all)
+  tab = open_written(bells)
+  wait(15ms)
+  bind_early(tab)
+  carry_out(tab, step)
+  wait(200ms)
+  (shelved, said, is_open): (List<Manuscript>, List<Text>, Bool) = match step {
+    :nothing | :bind_again | :search_for_a_word => ([bells.fair_copy()], [], false)
+    :close | :reload => ([], [closed_notice], false)
+    :follow_a_link => ([moonrise], [closed_notice], false)
+    else => ([], [changed_notice], true)
+  }
+
+  expect stored_books(tab) == shelved and notices(tab) == said
+  expect (tab.count(css(".study")) == 1) == is_open
+
+  // Nothing is left waiting.
+  tab.reload()
+  open_manuscript(tab)
+  wait(200ms)
+  expect stored_books(tab) == shelved and notices(tab) == []
+}
+
+test "a waiting Bind shelves nothing if a hand turns out to be faulty" {
+  set_time_limit(120s)
+  tab = open_written(bells_ending_with(plan("SLOW", "SLOW", "SILVER")))
+  bind_early(tab)
+  wait(200ms)
+  expect tab.is_visible("Page 3 has a faulty hand.") and stored_books(tab) == []
+
+  // Mending it doesn't bring that Bind back.
+  tab.press_in("Remove page 3", "enter")
+  wait(200ms)
+  expect tab.is_visible("Every hand can be won.") and stored_books(tab) == []
 }
