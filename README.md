@@ -80,6 +80,7 @@ Tests check which sound is chosen, and not how it sounds. Nothing checks that th
 - A *hand* is a set of tiles that a page can really have: its new words, with the survivors of some way of winning the pages before. Each page shows its hands, each with its number of answers and one of them.
 - A hand is faulty if it has a word twice, more than seven tiles, nothing to save, nothing to lose, or no winning arrangement. The first page with a faulty hand shows it, the first of those reasons that applies, and a way to get there. Later pages aren't judged.
 - "Bind" works exactly when the limits are kept and no hand is faulty. It opens the book, and leaves the manuscript as it is. The shelf lists bound books under "Private press", newest first. They play like any other, with an edition's hints, and lead on to the newest edition.
+- Bind may be chosen before the last page is judged, and then waits. If the manuscript changes in any tab meanwhile, or is closed, that Bind is canceled, and a notice says that the book wasn't bound. After a change, the manuscript stays open.
 - A bound book never changes. The same title, notes, marks and new words in the same order are the same book, which is listed once and keeps its place.
 - "Edit a copy" puts a book into the manuscript, and asks before it overwrites different work. "Remove" asks, and then discards a book and its saved place. If it was open, Keep the Light opens.
 - "Copy the link" gives an address that holds the whole book, with no answers or progress. Opening it shelves the book if it's new, and opens it at its saved place. A link that's cut short, or whose book couldn't be bound, gets a notice and changes nothing.
@@ -87,6 +88,7 @@ Tests check which sound is chosen, and not how it sounds. Nothing checks that th
 These must always hold:
 
 - Every book on the shelf can be finished, whichever winning sentences are played and wherever it came from. No manuscript that keeps the rules above is refused.
+- A bound book is exactly the manuscript on which Bind was chosen.
 - One click, double click or tap removes one page of the manuscript at most.
 - A link opens the very book that was bound, in this version and every later one.
 - Only "Start this book again" and "Remove" take away a won page or its star, and only in their own book.
@@ -111,6 +113,7 @@ These must always hold:
 - The author is offered a page's own words, and every earlier one that hasn't been marked Lose since. Taking a word off its page takes its mark there too. Any other mark on a word that has gone stays in sight, and stays a part of the book, until it's cleared.
 - If several of a page's hands are faulty, each shows its reason, and the first shows the way there.
 - Removing a page doesn't ask first. The rest of a double click or tap on its "Remove" does nothing, whatever has moved under the pointer.
+- A reload closes the manuscript, so it cancels a waiting Bind too, with the notice. If a hand turns out to be faulty while Bind waits, the manuscript shows the fault, and there's no notice.
 - "Edit a copy" doesn't ask if the manuscript is blank, or is that same book. Binding a book again doesn't move it up the shelf.
 - A link is taken out of the address as soon as it's read, and also works if it's pasted into an open tab. If the browser won't copy one, the shelf shows it.
 - A tab that's been open since before the eight later words can't read a shelf or a manuscript that has one. If it saves over the shelf, this version takes back every book that was there, even one that the older tab removed. If it's used to write, its manuscript replaces the newer one.
@@ -123,7 +126,7 @@ These must always hold:
 ## The code
 
 - `site/src/rules/` has the dictionary, the grammar, the worm, the books, the press, and manuscripts with their hands and links, with no vars or views.
-- `site/src/` has the game's state, what's saved, the judging of the manuscript, the course of a dinner, and the worm's words and noises.
+- `site/src/` has the game's state, what's saved, the judging and binding of the manuscript, the course of a dinner, and the worm's words and noises.
 - `site/src/views/` has the views, each with its styles beside it.
 
 Of Stet's own parts, it uses the look, icons, extra/sortable for the tiles, tabs for the readings, list_keys for the back numbers, combobox's MultiSelect for a page's new words, worker, dialog and toasts. It leaves extra/data_table, since the back numbers, the private books and a page's hands are lists in one fixed order, with no columns to sort or filter. It leaves extra/tree_view, which draws an outline of rows, where this tree has to hang over its words. It leaves tooltips too, since a word's jobs are needed on a touch screen, and so are printed on its tile.

@@ -1,6 +1,7 @@
 import icons { Icon }
 import widgets/dialog
 import widgets/toasts
+import ./binding
 import ./game
 import ./sending
 import ./sound
@@ -24,6 +25,13 @@ view Page() {
     @is_reading_guide = false
     @is_writing = false
     sending.follow_link()
+  }
+
+  // This hears every way of closing the manuscript, even a reload.
+  task abandon_bind {
+    run while not @is_writing
+
+    binding.abandon()
   }
 
   <div class="table light">

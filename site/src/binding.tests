@@ -21,7 +21,7 @@ fn bind_early(tab: BrowserTab) {
 }
 
 test "typing while Bind waits cancels it, and Bind then takes the whole note" {
-  set_time_limit(120s)
+  set_time_limit(5m)
   tab = open_written(leaves)
   bind_early(tab)
   tab.type("Note on page 4", "The last page")

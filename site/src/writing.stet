@@ -9,6 +9,8 @@ live slot = storage.slot("adjective-eater-manuscript", Manuscript {})
 
 pub live manuscript = @slot.value
 
+pub fn read_again() { @slot.read_again() }
+
 // Whether there's work in the manuscript that a copy of this book would overwrite.
 pub fn would_lose_work(book: Manuscript) -> Bool {
   @slot.read_again()

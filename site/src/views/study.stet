@@ -1,7 +1,7 @@
 // Where a book is written.
 import icons { Icon }
 import widgets/dialog
-import ../game
+import ../binding
 import ../proofreader { proofreader }
 import ../rules/manuscript { Slip, longest_note, longest_title, most_pages }
 import ../writing
@@ -20,16 +20,11 @@ pub view Study(on.close) {
   }
 
   // Bind may be chosen before the last page has been judged.
-  var is_binding = false
-
   task bind_once_judged {
-    run while @is_binding
+    run while binding.is_waiting
 
-    await until @reader.is_done
-    @is_binding = false
-    if @obstacle is not none { return }
-    game.publish(writing.manuscript)
-    on.close()
+    await until @reader.is_done or binding.is_stale
+    if binding.finish(@obstacle is none) { on.close() }
   }
 
   fn add_page() {
@@ -135,8 +130,8 @@ pub view Study(on.close) {
       <button
         class="primary"
         disabled={@obstacle is not none}
-        aria-busy={@is_binding}
-        on.click={@is_binding = true}
+        aria-busy={binding.is_waiting}
+        on.click={binding.begin()}
       >
         "Bind"
       </button>
