@@ -1,11 +1,17 @@
 // A new book is never lost in silence while it's being checked. A test's clock only moves in a
 // wait, so the check goes on until then.
-import test_tabs { BrowserTab, becomes_true, css, open_tab, wait }
-import ./authoring { await_book, open_written, private_books }
-import ./playing { notices, open_book, place }
+import json
+import test_tabs { BrowserTab, becomes_true, css, open_blank_tab, open_tab, wait }
+import ./authoring {
+  await_book, choose, manuscript_key, open_manuscript, open_written, private_books, shelf_key,
+  stored_books,
+}
+import ./playing { notices, open_book, place, save_key }
+import ./private_shelf { PrivateShelf }
 import ./rules/link { fragment_for }
 import ./rules/manuscript { Manuscript }
-import ./rules/samples { leaves, moonrise }
+import ./rules/samples { bells, bells_ending_with, leaves, moonrise, plan }
+import ./saved { Saved }
 
 with test_tabs
 
@@ -56,4 +62,111 @@ test "a book is on the shelf as soon as Bind has closed the manuscript" {
   expect place(tab) == "The Garden Path, Page 1 of 4" and private_books(tab) == ["Leaves 4 pages"]
   tab.reload()
   expect place(tab) == "The Garden Path, Page 1 of 4" and private_books(tab) == ["Leaves 4 pages"]
+}
+
+// A browser that has Bells on its shelf, and was last reading it.
+fn browser_with_bells() -> BrowserTab {
+  tab = open_blank_tab()
+  tab.store(:local, shelf_key, json.encode(PrivateShelf { books: [bells.fair_copy()] }))
+  tab.store(:local, save_key, json.encode(Saved { open_book: bells.book_id() }))
+  tab
+}
+
+const chimes = Manuscript { ..bells, title: "Chimes" }
+
+// What the player does while Moonrise is being checked, and the book that should then be open.
+table Meanwhile      | opens: Str {
+  reload             | "Moonrise"
+  paste_the_same     | "Moonrise"
+  load_a_cut_link    | "Moonrise"
+  choose_a_cover     | "The Garden Path"
+  choose_bells       | "Bells"
+  remove_bells       | "Keep the Light"
+  paste_another_link | "Chimes"
+  load_another_link  | "Chimes"
+}
+
+// A new query makes the browser load the page afresh.
+fn carry_out(tab: BrowserTab, step: Meanwhile) {
+  match step {
+    :reload => tab.reload()
+    :paste_the_same => tab.visit("/#{fragment_for(moonrise)}")
+    :load_a_cut_link => tab.visit("/?again#book=e")
+    :choose_a_cover => open_book(tab, "The Garden Path")
+    :choose_bells => {
+      tab.click("Books")
+      tab.press_in(css(".private-book", showing: "Bells"), "enter")
+    }
+    :remove_bells => {
+      choose(tab, stored_books(tab).size, "Remove")
+      tab.press_in("Remove it", "enter")
+    }
+    :paste_another_link => tab.visit("/#{fragment_for(chimes)}")
+    :load_another_link => tab.visit("/?again#{fragment_for(chimes)}")
+  }
+}
+
+fn open_title(tab: BrowserTab) -> Text {
+  await_book(tab)
+  tab.texts(css(".margin h2")).join("")
+}
+
+test "whatever happens while a linked book is checked, it's shelved or a notice names it" {
+  set_time_limit(120s)
+  step = each(Meanwhile.all)
+  tab = browser_with_bells()
+  tab.visit("/#{fragment_for(moonrise)}")
+  expect is_checking(tab) and not stored_books(tab).has(moonrise)
+  carry_out(tab, step)
+  expect open_title(tab) == step.opens
+  is_shelved = stored_books(tab).has(moonrise)
+  expect is_shelved == (step.opens == "Moonrise")
+  expect notices(tab).count(text => text == moonrise_notice) == if is_shelved { 0 } else { 1 }
+  tab.reload()
+  expect open_title(tab) == step.opens and notices(tab) == []
+  expect stored_books(tab).has(moonrise) == is_shelved
+}
+
+test "whatever happens while a newly bound book is checked, it's on the shelf" {
+  set_time_limit(120s)
+  step = each(Meanwhile.all)
+  tab = browser_with_bells()
+  tab.store(:local, manuscript_key, json.encode(moonrise))
+  tab.visit("/")
+  open_manuscript(tab)
+  close_by_binding(tab)
+  carry_out(tab, step)
+  _ = open_title(tab)
+  expect stored_books(tab).count(book => book == moonrise) == 1
+  expect not notices(tab).has(moonrise_notice)
+}
+
+test "a linked book that can't be finished is never shelved, and is refused just once" {
+  set_time_limit(120s)
+  tab = browser_with_bells()
+  tab.visit("/#{fragment_for(bells_ending_with(plan("SLOW", "SLOW", "SILVER")))}")
+  tab.reload()
+  expect stored_books(tab) == [bells.fair_copy()] and open_title(tab) == "Bells"
+  expect notices(tab) == ["That book breaks the rules, so it can't be opened."]
+  tab.reload()
+  expect open_title(tab) == "Bells" and notices(tab) == []
+  expect stored_books(tab) == [bells.fair_copy()]
+}
+
+test "giving up on a link to a book that's on the shelf already gets no notice" {
+  set_time_limit(120s)
+  tab = browser_with_bells()
+  tab.visit("/#{fragment_for(bells)}")
+  open_book(tab, "The Garden Path")
+  expect open_title(tab) == "The Garden Path" and notices(tab) == []
+}
+
+test "a link outlasts a reload in a browser that can't save, until its book is opened" {
+  set_time_limit(120s)
+  tab = open_blank_tab()
+  tab.set_storage_full(true)
+  tab.visit("/#{fragment_for(chimes)}")
+  tab.visit("/#{fragment_for(moonrise)}")
+  tab.reload()
+  expect open_title(tab) == "Moonrise" and tab.address() == "/"
 }
