@@ -79,11 +79,12 @@ Tests check which sound is chosen, and not how it sounds. Nothing checks that th
 - Its words come from the dictionary's 64, which are offered in this order: THE, MY and HER, and then the rest alphabetically. Any of them can be marked, carried, hinted at, saved and sent.
 - A *hand* is a set of tiles that a page can really have: its new words, with the survivors of some way of winning the pages before. Each page shows its hands, each with its number of answers and one of them.
 - A hand is faulty if it has a word twice, more than seven tiles, nothing to save, nothing to lose, or no winning arrangement. The first page with a faulty hand shows it, the first of those reasons that applies, and a way to get there. Later pages aren't judged.
-- "Bind" works exactly when the limits are kept and no hand is faulty. It opens the book, and leaves the manuscript as it is. The shelf lists bound books under "Private press", newest first. They play like any other, with an edition's hints, and lead on to the newest edition.
+- "Bind" works exactly when the limits are kept and no hand is faulty. It opens the book, and leaves the manuscript as it is. Once it has closed the manuscript, the book is on the shelf. The shelf lists bound books under "Private press", newest first. They play like any other, with an edition's hints, and lead on to the newest edition.
 - Bind may be chosen before the last page is judged, and then waits. If the manuscript changes in any tab meanwhile, or is closed, that Bind is canceled, and a notice says that the book wasn't bound. After a change, the manuscript stays open.
 - A bound book never changes. The same title, notes, marks and new words in the same order are the same book, which is listed once and keeps its place.
 - "Edit a copy" puts a book into the manuscript, and asks before it overwrites different work. "Remove" asks, and then discards a book and its saved place. If it was open, Keep the Light opens.
 - "Copy the link" gives an address that holds the whole book, with no answers or progress. Opening it shelves the book if it's new, and opens it at its saved place. A link that's cut short, or whose book couldn't be bound, gets a notice and changes nothing.
+- A reload while a linked book is being checked goes on to open it. Once it has been opened, refused or given up on, a reload doesn't follow the link again. Choosing another book, or following another link, gives up on it. If it's new, a notice then names it, and says to open its link again.
 
 These must always hold:
 
@@ -115,7 +116,8 @@ These must always hold:
 - Removing a page doesn't ask first. The rest of a double click or tap on its "Remove" does nothing, whatever has moved under the pointer.
 - A reload closes the manuscript, so it cancels a waiting Bind too, with the notice. If a hand turns out to be faulty while Bind waits, the manuscript shows the fault, and there's no notice.
 - "Edit a copy" doesn't ask if the manuscript is blank, or is that same book. Binding a book again doesn't move it up the shelf.
-- A link is taken out of the address as soon as it's read, and also works if it's pasted into an open tab. If the browser won't copy one, the shelf shows it.
+- A link is taken out of the address as soon as it's read, and the tab keeps its book while that's checked. If the browser can't keep it, the link stays in the address until then. A link also works if it's pasted into an open tab. If the browser won't copy one, the shelf shows it.
+- Removing the open book opens Keep the Light, so it gives up on a linked book too, with the notice. A link that's cut short gives up on nothing.
 - A tab that's been open since before the eight later words can't read a shelf or a manuscript that has one. If it saves over the shelf, this version takes back every book that was there, even one that the older tab removed. If it's used to write, its manuscript replaces the newer one.
 - If another tab removes the book that's open, Keep the Light opens here too.
 - Hands are judged, and a private book is checked as it opens, in a worker. Meanwhile the leaves are blank, and choosing another book gives up on it. With 99 hands that took about 0.3 s in Chromium on a desktop. A book that's contrived to have 1,900 took 30 s, at every opening.

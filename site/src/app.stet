@@ -1,4 +1,5 @@
 import icons { Icon }
+import router
 import widgets/dialog
 import widgets/toasts
 import ./binding
@@ -20,11 +21,12 @@ view Page() {
   // A link may also be pasted into a tab that's already open.
   task follow_links {
     run while sending.has_link
+    restart on router.fragment()
 
     @is_at_shelf = false
     @is_reading_guide = false
     @is_writing = false
-    sending.follow_link()
+    await sending.follow_link()
   }
 
   // This hears every way of closing the manuscript, even a reload.

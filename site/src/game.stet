@@ -30,6 +30,12 @@ pub var progress = @slot.value.progress_in(last_opened())
 // The private book that this visit begins in, until it's bound. `progress` only stands in for it.
 var unresumed: Manuscript? = @private_books.get(@slot.value.open_book)
 
+// The linked book that's being checked. The tab keeps it, so that a reload goes on to open it.
+live linked =
+  storage.slot<Manuscript?>("adjective-eater-link", none, area: :session, shows_notice: false)
+
+pub live is_link_unsaved = @linked.value is not none and @linked.has_failed
+
 pub live is_opening = @unresumed is not none or bind_and_open.running
 
 // This is a page ahead of `progress` from when the page is won until it's turned.
@@ -127,30 +133,53 @@ pub fn back_numbers() -> List<Int> { @slot.value.back_numbers() }
 
 pub fn stars_in(id: Str) -> List<Bool> { @slot.value.stars_in(id) }
 
+// The player has chosen the book with this id, so a linked one isn't waited for any longer.
+fn give_up_link_for(id: Str) {
+  dropped = copy @linked.value else return
+  @linked.set(none)
+  if dropped.book_id() == id or @private_books.has(dropped.book_id()) { return }
+  notice = "“{dropped.trimmed_title()}” wasn't put on your shelf. To get it, open its link again."
+  toasts.show(notice, kind: :warning, duration: 12s)
+}
+
 pub fn open(book: Book) {
+  give_up_link_for(book.id)
   bind_and_open.stop()
   @unresumed = none
   @slot.change(it => it.open_book = copy book.id)
   if book.id != @progress.book.id { show(progress_in(book)) }
 }
 
-type Source = last_visit | the_shelf | author
+type Source = last_visit | the_shelf | link
 
 task begin_visit {
   // The book that was last open may be one that's taken back.
   take_back_books()
   @unresumed = @private_books.get(@slot.value.open_book)
-  resume_last_visit()
+  if @linked.value is some(written) { bind_and_open(written, :link) } else { resume_last_visit() }
 }
 
 fn resume_last_visit() {
   if @unresumed is some(written) { bind_and_open(written, :last_visit) }
 }
 
-pub fn open_private(written: Manuscript) { bind_and_open(written, :the_shelf) }
+pub fn open_private(written: Manuscript) {
+  give_up_link_for(written.book_id())
+  bind_and_open(written, :the_shelf)
+}
 
-// Shelves the book if it's new, and opens it.
-pub fn publish(written: Manuscript) { bind_and_open(written, :author) }
+// Shelves a manuscript whose pages have all been judged sound, if it's new, and opens it.
+pub fn publish(written: Manuscript) {
+  @shelf.change(it => it.add(written))
+  open_private(written)
+}
+
+// A link may hold anything, so its book isn't shelved until it has been checked.
+pub fn open_linked(written: Manuscript) {
+  give_up_link_for(written.book_id())
+  @linked.set(copy written)
+  bind_and_open(written, :link)
+}
 
 // Binding can take seconds, so it's done in a worker. The player may choose another book meanwhile.
 action bind_and_open(written: Manuscript, source: Source) {
@@ -163,12 +192,13 @@ action bind_and_open(written: Manuscript, source: Source) {
   }
 
   if source == :last_visit { @unresumed = none }
+  if source == :link { @linked.set(none) }
   book = bound else {
     toasts.show("That book breaks the rules, so it can't be opened.", kind: :error, duration: 12s)
     return resume_last_visit()
   }
 
-  if source == :author { @shelf.change(it => it.add(written)) }
+  if source == :link { @shelf.change(it => it.add(written)) }
 
   // It may have been removed while it was being bound.
   if is_removed(book.id) { return resume_last_visit() }

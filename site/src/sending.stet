@@ -12,11 +12,16 @@ pub fn link_to(book: Manuscript) -> Text {
 
 pub live has_link = is_link(router.fragment())
 
-// The link is taken out of the address, so that a reload doesn't follow it again.
 pub fn follow_link() {
-  sent = manuscript_in(router.fragment())
+  if manuscript_in(router.fragment()) is some(book) {
+    game.open_linked(book)
+  } else {
+    notice = "That link is cut short or damaged, so there's no book in it. Ask for it again."
+    toasts.show(notice, kind: :error, duration: 12s)
+  }
+
+  // The link is taken out of the address, so that a reload doesn't follow it again. That waits if
+  // the address is all that would bring its book through a reload.
+  await until not game.is_link_unsaved
   router.replace(Href.on_this_site(router.url.cut('#').0) else "/")
-  if sent is some(book) { return game.publish(book) }
-  notice = "That link is cut short or damaged, so there's no book in it. Ask for it again."
-  toasts.show(notice, kind: :error, duration: 12s)
 }
