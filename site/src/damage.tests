@@ -1,7 +1,10 @@
 // A save that can't be read gets a notice, so that it doesn't pass for a first visit.
-import test_tabs { BrowserTab }
-import ./authoring { manuscript_key, open_bound, open_manuscript, private_books, shelf_key }
-import ./playing { notices, open_book, place, save_key, win_with }
+import json
+import test_tabs { BrowserTab, open_blank_tab }
+import ./authoring { bind, manuscript_key, open_bound, open_manuscript, private_books, shelf_key }
+import ./playing { notices, open_book, place, save_in, save_key, win_with }
+import ./private_shelf { PrivateShelf }
+import ./rules/library { books }
 import ./rules/samples { moonrise }
 
 with test_tabs
@@ -51,4 +54,72 @@ test "a shelf or a manuscript that's cut short gets a notice that names it" {
   expect notices(tab) == [notice] and place(tab) == "Keep the Light, Page 2 of 4"
   expect private_books(tab).is_empty() == (key == shelf_key)
   expect manuscript_title(tab) == if key == shelf_key { "Moonrise" } else { "" }
+}
+
+data Save { key: Text, text: Text, notice: Text }
+
+const saves = [
+  Save { key: save_key, text: json.encode(save_in(books[0], 1)), notice: places_notice },
+  Save {
+    key: shelf_key,
+    text: json.encode(PrivateShelf { books: [moonrise] }),
+    notice: shelf_notice,
+  },
+  Save { key: manuscript_key, text: json.encode(moonrise), notice: manuscript_notice },
+]
+
+// A value of the wrong type, a word that isn't known, and ways of not being JSON.
+fn damaged(text: Str) -> List<Text> {
+  [
+    text.replace("true", "7").replace("moon", "zebra"),
+    "",
+    "null",
+    "[]",
+    text[..text.size / 2],
+    "{text}x",
+    "x{text}",
+  ]
+}
+
+test "just the saves that can't be read are named, and none is changed by opening the game" {
+  set_time_limit(120s)
+
+  // Each bit stands for one of the saves.
+  which = each(0..8)
+  tab = open_blank_tab()
+  var stored = List<Text>(), expected = List<Text>()
+  for at, save in saves {
+    is_damaged = (which >> at) & 1 == 1
+    stored.push(if is_damaged { damaged(save.text)[(which + at) % 7] } else { save.text })
+    if is_damaged { expected.push(save.notice) }
+    tab.store(:local, save.key, stored[at])
+  }
+
+  tab.visit("/")
+  expect notices(tab).sorted() == expected.sorted()
+  for at, save in saves { expect tab.stored(:local, save.key) == stored[at] }
+}
+
+test "a save that's damaged while the game is open is named once, even if it's saved over at once" {
+  set_time_limit(120s)
+  tab = open_blank_tab()
+  for save in saves { tab.store(:local, save.key, save.text) }
+  tab.visit("/")
+  save = saves[each(0..3)]
+  tab.store(:local, save.key, save.text[1..], is_heard: each(true, false))
+  tab.click("Shuffle")
+  open_manuscript(tab)
+  if save.key == shelf_key { bind(tab) } else { tab.type("Title", "Mine") }
+  expect notices(tab) == [save.notice]
+}
+
+test "nothing saved gets no notice, and nor does the first version's save" {
+  set_time_limit(120s)
+  tab = open_blank_tab()
+  tab.visit("/")
+  expect manuscript_title(tab) == "" and notices(tab) == []
+  line = `{"sentence":"THE STONE LIGHT FALLS","has_star":true}`
+  tab.store(:local, save_key, `{"open_book":"light","bookmarks":{"light":[` + line + `]}}`)
+  tab.reload()
+  expect notices(tab) == [] and place(tab) == "Keep the Light, Page 2 of 4"
 }
