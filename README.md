@@ -123,6 +123,7 @@ These must always hold:
 - Hands are judged, and a private book is checked as it opens, in a worker. Meanwhile the leaves are blank, and choosing another book gives up on it. With 99 hands that took about 0.3 s in Chromium on a desktop. A book that's contrived to have 1,900 took 30 s, at every opening.
 - A private book's row, like a back number's, is worked out from its saved lines without playing them again.
 - A later version has to read today's links, give their books the same ids, and still bind them. That limits changes to the dictionary and the grammar, as the editions do.
+- If the saved places, the shelf or the manuscript can't be read, a notice names it as the game opens, at each visit until it's saved over. The game goes on without it, and the others are untouched. A tab that was open already keeps what it last read, and saves that with its next change.
 - If a saved line doesn't win its page, the place falls back to the last line that does. The later lines stay saved until the player wins a page of that book.
 
 ## The code

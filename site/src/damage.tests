@@ -9,9 +9,9 @@ import ./rules/samples { moonrise }
 
 with test_tabs
 
-const places_notice = "Your saved places couldn't be read, so every book begins afresh."
-const shelf_notice = "Your shelf couldn't be read, so no private books are listed."
-const manuscript_notice = "Your manuscript couldn't be read, so it's blank."
+const places_notice = "Your saved places couldn't be read."
+const shelf_notice = "Your shelf of private books couldn't be read."
+const manuscript_notice = "Your manuscript couldn't be read."
 
 // Moonrise has been bound, and Keep the Light is at its second page.
 fn open_played() -> BrowserTab {
@@ -100,17 +100,25 @@ test "just the saves that can't be read are named, and none is changed by openin
   for at, save in saves { expect tab.stored(:local, save.key) == stored[at] }
 }
 
-test "a save that's damaged while the game is open is named once, even if it's saved over at once" {
+test "a save that's damaged while the game is open is named if that's heard, and nothing is lost" {
   set_time_limit(120s)
   tab = open_blank_tab()
   for save in saves { tab.store(:local, save.key, save.text) }
   tab.visit("/")
   save = saves[each(0..3)]
-  tab.store(:local, save.key, save.text[1..], is_heard: each(true, false))
+  is_heard = each(true, false)
+  tab.store(:local, save.key, save.text[1..], is_heard: is_heard)
   tab.click("Shuffle")
   open_manuscript(tab)
-  if save.key == shelf_key { bind(tab) } else { tab.type("Title", "Mine") }
-  expect notices(tab) == [save.notice]
+  tab.type("Title", "Mine")
+  bind(tab)
+  expect notices(tab) == if is_heard { [save.notice] } else { [] }
+
+  // The tab has saved what it last read, with its changes.
+  tab.reload()
+  expect notices(tab) == [] and private_books(tab) == ["Mine 2 pages", "Moonrise 2 pages"]
+  open_book(tab, "Keep the Light")
+  expect place(tab) == "Keep the Light, Page 2 of 4"
 }
 
 test "nothing saved gets no notice, and nor does the first version's save" {

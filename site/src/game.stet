@@ -19,6 +19,19 @@ live slot = storage.slot("adjective-eater", Saved {}, on.outside_change: catch_u
 live shelf =
   storage.slot("adjective-eater-private", PrivateShelf {}, on.outside_change: follow_shelf())
 
+// A slot that can't be read gives its default, which would pass for a first visit.
+task report_damaged_places {
+  run while @slot.is_unreadable
+
+  toasts.show("Your saved places couldn't be read.", kind: :error, duration: 12s)
+}
+
+task report_damaged_shelf {
+  run while @shelf.is_unreadable
+
+  toasts.show("Your shelf of private books couldn't be read.", kind: :error, duration: 12s)
+}
+
 // By their ids, newest first.
 pub live private_books = Map.of(@shelf.value.books, book => (book.book_id(), book))
 

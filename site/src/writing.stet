@@ -1,11 +1,19 @@
 // The manuscript. It's saved apart from the player's places, so that typing doesn't write those,
 // and moving a tile doesn't write this.
 import storage
+import widgets/toasts
 import ./rules/hand { Plan }
 import ./rules/manuscript { Manuscript, Mark }
 import ./rules/words { Word }
 
 live slot = storage.slot("adjective-eater-manuscript", Manuscript {})
+
+// This doesn't wait for the manuscript to be opened, since "Edit a copy" saves over it first.
+task report_damaged_manuscript {
+  run while @slot.is_unreadable
+
+  toasts.show("Your manuscript couldn't be read.", kind: :error, duration: 12s)
+}
 
 pub live manuscript = @slot.value
 
