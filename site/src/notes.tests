@@ -1,0 +1,32 @@
+// A book shows a note's lines as they were written.
+import test_tabs { BrowserTab, css, open_tab, wait }
+import ./authoring { await_book, bind, open_written, stored_books }
+import ./rules/link { fragment_for }
+import ./rules/samples { moonrise }
+
+with test_tabs
+
+// The widths of a desktop and a phone, each with the height of a line of the note there.
+const screens = [(1280, 25.52), (360, 19.76)]
+
+fn lines_shown(tab: BrowserTab, width: Int, line_height: F64) -> F64 {
+  tab.resize(width, 800)
+  wait(100ms)
+  (tab.bounding_box(css(".note")).height / line_height).round()
+}
+
+test "a note in verse keeps its lines, in the book and through its link" {
+  set_time_limit(120s)
+  verse = "Save the moon,\nand lose the amber.\n\nGood luck!"
+  author = open_written(moonrise)
+  author.paste("Note on page 1", verse)
+  bind(author)
+  book = stored_books(author)[0]
+  expect book.pages[0].note == verse
+  reader = open_tab("/#{fragment_for(book)}", browser: "reader")
+  await_book(reader)
+  for tab in [author, reader] {
+    expect tab.texts(css(".note")) == ["Save the moon, and lose the amber. Good luck!"]
+    for (width, line_height) in screens { expect lines_shown(tab, width, line_height) == 4.0 }
+  }
+}
