@@ -2,6 +2,8 @@
 import test_tabs { BrowserTab, css, open_tab, wait }
 import ./authoring { await_book, bind, open_written, stored_books }
 import ./rules/link { fragment_for }
+import ./rules/hand { Plan }
+import ./rules/manuscript { Manuscript }
 import ./rules/samples { moonrise }
 
 with test_tabs
@@ -28,5 +30,28 @@ test "a note in verse keeps its lines, in the book and through its link" {
   for tab in [author, reader] {
     expect tab.texts(css(".note")) == ["Save the moon, and lose the amber. Good luck!"]
     for (width, line_height) in screens { expect lines_shown(tab, width, line_height) == 4.0 }
+  }
+}
+
+// None of these lines is long enough to wrap, but for its spaces.
+const notes: List<Text> = [
+  "One line",
+  "\nAfter a blank line",
+  "Two\n\n\nblank lines",
+  "Typed in\r\nWindows",
+  "A line\n    and one that's indented\n \nand a last",
+  "Spaces" + " ".repeat(180) + "\nfollow",
+  "a\n".repeat(99) + "a",
+]
+
+test "a note has as many lines as were written, and fits the screen" {
+  set_time_limit(120s)
+  note = each(notes)
+  book = Manuscript { ..moonrise, pages: [Plan { ..moonrise.pages[0], note }] }
+  tab = open_tab("/#{fragment_for(book)}")
+  await_book(tab)
+  for (width, line_height) in screens {
+    expect lines_shown(tab, width, line_height) == F64(note.lines().size)
+    expect not tab.overflows_horizontally(css("html"))
   }
 }
