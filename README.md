@@ -75,7 +75,7 @@ Tests check which sound is chosen, and not how it sounds. Nothing checks that th
 
 "Write a book", on the shelf, opens the manuscript. There's one, and it's saved at every change.
 
-- It has a title of 1 to 40 characters, once trimmed, and 1 to 8 pages. A page has new words, a note of up to 200 characters, and marks on the words to save or to lose. No word has both marks, and a mark on an absent word is ignored.
+- It has a title of 1 to 40 characters, once trimmed, and 1 to 8 pages. A page has new words, a note of up to 200 characters, and marks on the words to save or to lose. No word has both marks, and a mark on an absent word is ignored. The book shows a note's lines as they were written, with blank ones and indents.
 - Its words come from the dictionary's 64, which are offered in this order: THE, MY and HER, and then the rest alphabetically. Any of them can be marked, carried, hinted at, saved and sent.
 - A *hand* is a set of tiles that a page can really have: its new words, with the survivors of some way of winning the pages before. Each page shows its hands, each with its number of answers and one of them.
 - A hand is faulty if it has a word twice, more than seven tiles, nothing to save, nothing to lose, or no winning arrangement. The first page with a faulty hand shows it, the first of those reasons that applies, and a way to get there. Later pages aren't judged.

@@ -12,7 +12,7 @@ h2 { font-size: 1.7rem; line-height: 1.1; color: var(--leather); }
   font-style: italic;
 }
 
-.note { font-size: 1.1rem; line-height: 1.45; }
+.note { font-size: 1.1rem; line-height: 1.45; white-space: pre-wrap; }
 
 .goal { display: flex; flex-direction: column; gap: 8px; }
 .goal div { display: flex; flex-wrap: wrap; align-items: center; gap: 5px; }
