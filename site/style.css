@@ -34,8 +34,11 @@ body {
 button.paper { border: 1px solid var(--rule); background: #fffdf5; }
 button.paper:enabled:hover { background: var(--old-paper); }
 
-/* A question may quote a title that has no spaces. */
-dialog.confirm { overflow-wrap: anywhere; }
+/* A question or a notice may quote a title that has no spaces. */
+dialog.confirm, .toast { overflow-wrap: anywhere; }
+
+/* In their usual corner, notices would cover the manuscript's Bind. Here they also miss its Close. */
+.toasts.over-manuscript { --toasts-inset: 4.5rem auto auto 1rem; }
 
 /* These restyle extra/sortable. A tile draws itself, and its handle covers the whole of it. */
 .sortable.tiles { flex-wrap: nowrap; gap: 0; margin: 0; padding: 0; }

@@ -85,6 +85,6 @@ view Page() {
       <Guide words={game.progress.page?.tiles else []} on.close={@is_reading_guide = false}/>
     }
     <dialog.ConfirmDialog/>
-    <toasts.ToastList/>
+    <toasts.ToastList class.over-manuscript={@is_writing}/>
   </div>
 }

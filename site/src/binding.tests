@@ -44,6 +44,23 @@ test "Escape while Bind waits cancels it, and says so" {
   expect tab.count(css(".study")) == 0 and private_books(tab) == []
 }
 
+test "the notice covers neither Bind nor Close" {
+  set_time_limit(120s)
+  (width, height) = each((1280, 900), (360, 800))
+  tab = open_written(moonrise)
+  tab.resize(width, height)
+  bind_early(tab)
+  tab.type("Note on page 2", "Hush.")
+  wait(500ms)
+  for button in ["Close", "Bind"] {
+    tab.focus(button)
+    expect not tab.bounding_box(css(".toast")).overlaps(tab.bounding_box(button))
+  }
+
+  tab.click("Bind")
+  expect stored_books(tab).size == 1
+}
+
 type Meanwhile =
   | nothing
   | bind_again
