@@ -13,7 +13,10 @@ live slot =
 pub live is_waiting = @slot.value is not none
 pub live is_stale = @is_waiting and @slot.value != writing.manuscript
 
-pub fn begin() { @slot.set(writing.manuscript) }
+pub fn begin() {
+  cancel.stop()
+  @slot.set(writing.manuscript)
+}
 
 // Ends the wait, and returns whether the book is bound.
 pub fn finish(is_sound: Bool) -> Bool {
@@ -37,7 +40,10 @@ pub fn abandon() {
   }
 }
 
-fn cancel(notice: Str) {
+// A toast with a button goes when its action is stopped, so this one can't outlast the next Bind.
+action cancel(notice: Text) {
+  restart if running
+
   @slot.set(none)
-  toasts.show(notice, kind: :warning, duration: 12s)
+  _ = await toasts.show_with_button(notice, "OK", kind: :warning, duration: 12s)
 }

@@ -44,7 +44,7 @@ test "Escape while Bind waits cancels it, and says so" {
   expect tab.count(css(".study")) == 0 and private_books(tab) == []
 }
 
-test "the notice covers neither Bind nor Close" {
+test "the notice covers neither Bind nor Close, and goes when Bind is chosen again" {
   set_time_limit(120s)
   (width, height) = each((1280, 900), (360, 800))
   tab = open_written(moonrise)
@@ -58,7 +58,7 @@ test "the notice covers neither Bind nor Close" {
   }
 
   tab.click("Bind")
-  expect stored_books(tab).size == 1
+  expect stored_books(tab).size == 1 and notices(tab) == []
 }
 
 type Meanwhile =

@@ -22,8 +22,9 @@ pub fn place(tab: BrowserTab) -> Text { tab.texts(css(".margin h2, .folio")).joi
 
 pub fn speech(tab: BrowserTab) -> Text { tab.texts(css(".speech")).join("") }
 
+// What each notice says, without its buttons.
 pub fn notices(tab: BrowserTab) -> List<Text> {
-  tab.texts(css(".toast")).map(text => text.strip_suffix(" ×") else text)
+  tab.texts(css(".toast")).map(text => text.cut_text(" OK").0.cut_text(" ×").0)
 }
 
 // Whether each page of the poem has its star.
