@@ -19,8 +19,8 @@ It's written in Stet, whose pages are experimental, and it has only been tried i
 
 Each rule says which part of it is proved, and in which files. Three gaps are shared:
 
-- **The screen is only tested.** No proof covers what's drawn or said, or what a button does. That includes the trees, the list of readings, the worm's remarks, hints, stars, the shelf, asking first, Bind and the phone's layout.
-- **The browser's storage is only tested.** The proofs cover each change to a save. They don't cover writing it or reading it back, or that the game changes it in no other way. They count a page as won only if its saved sentence reads back. Two tabs that save within a few milliseconds can lose one change. If the browser can't save, the player gets a notice, and a reload forgets what wasn't saved.
+- **The screen is only tested.** No proof covers what's drawn or said, or what a button does. That includes the trees, the list of readings, the worm's remarks, hints, stars, the shelf, asking first, notices, double clicks, Bind and the phone's layout.
+- **The browser's storage is only tested.** The proofs cover each change to a save. They don't cover writing it or reading it back, or that the game changes it in no other way. They count a page as won only if its saved sentence reads back. If the browser can't save, the player gets a notice, and a reload forgets what wasn't saved.
 - **That the work ever ends is only tested,** whether that's a dinner, printing an edition or checking a book.
 
 ### Sentences and the worm
@@ -53,6 +53,8 @@ Each rule says which part of it is proved, and in which files. Three gaps are sh
 | Rule | How we know |
 |-|-|
 | A manuscript binds exactly when it keeps the limits and no hand is faulty. The book has its title, notes, marks and new words. | Proved, in `manuscript.stet`, `hand.stet` and `search.stet`. |
+| A bound book is exactly the manuscript on which Bind was chosen, and a new book isn't lost without a notice. | Only tested, against changes, other tabs, closing, reloads, other books and other links during the wait. |
+| Every book on the shelf can be finished. | A linked book is checked before it's shelved. Bind shelves on the verdicts that the manuscript shows, and that those are up to date is only tested. Either way, the proved check is made again before the book opens. |
 | Each page of the manuscript shows its real hands. | It's proved, in `hand.stet`, that a page is found faulty just when one of its hands is, and that it passes on just the words that its wins can leave. What the author sees is only tested: the list of hands, their answers and counts, the reason for a fault, the way there, the words that can be marked, and that it all stays up to date. |
 | A link opens the very book that was bound, in this version and every later one. | It's proved, in `link.stet`, that this version reads its own link back as the same manuscript. Taking it from the address, and refusing one that's cut short, are only tested. For later versions, tests pin two links. Showing a link that the browser won't copy was only tried by hand. |
 | The same book is listed once and keeps its place, and any difference makes another. | It's proved, in `private_shelf.stet`, that a new book goes first on the shelf, and that one that's there already changes nothing. Which differences count is only tested. A place is saved under its book's SHA-256, so this relies on no two books sharing one. |
@@ -66,6 +68,7 @@ Each rule says which part of it is proved, and in which files. Three gaps are sh
 | Only "Start this book again" and "Remove" take away a won page or its star, or put it out of reach. | Only tested as a whole. These parts are proved, in `saved.stet` and `private_shelf.stet`: neither button touches another book, "Remove" forgets all of its own, every edition that has a saved place is on the shelf, and taking back a shelf that an older version saved over keeps every book. |
 | The press prints another edition only when its newest is finished. The earlier ones are listed, newest first. | Proved, in `saved.stet`. |
 | A page earns its star only if it's won with no hint and no spoiled dinner since the book was last started, whatever reloads, books or tabs came between. | Proved once the hint or the dinner is recorded, in `saved.stet` and `attempt.stet`. That each one is recorded is only tested. It's also proved that moves cost nothing, that each new page has its star to be had, and that a tab in another book, or on another page, can't cost the star or give it back. |
+| Saved places, a shelf or a manuscript that can't be read get a notice. | Only tested. |
 | Saves made by earlier versions still open. | `stet check` compares the saved types with those in `saved/`, and tests open old saves. |
 | An edition, once printed, is the same book for good, and no later version may cost a player a page that they've won. The dictionary may change, but only in a way that keeps this. | Only tested. `site/src/golden/` pins the press's 56 words and their order, the jobs of all 64, the written books and 24 editions. |
 
@@ -94,6 +97,13 @@ These must always hold:
 - A link opens the very book that was bound, in this version and every later one.
 - Only "Start this book again" and "Remove" take away a won page or its star, and only in their own book.
 
+## Limits
+
+- Reading a book's answers by "Edit a copy" costs no star.
+- A contrived book may take about a minute to open, each time.
+- Two tabs that save at the same instant may lose a change.
+- An older version needn't read a shelf, a manuscript or a link that has the newer words, and its tab may replace the manuscript.
+
 ## Where the brief was silent
 
 - Words that aren't a sentence have no readings, and the worm won't dine on them. It says where the grammar got stuck.
@@ -118,9 +128,9 @@ These must always hold:
 - "Edit a copy" doesn't ask if the manuscript is blank, or is that same book. Binding a book again doesn't move it up the shelf.
 - A link is taken out of the address as soon as it's read, and the tab keeps its book while that's checked. If the browser can't keep it, the link stays in the address until then. A link also works if it's pasted into an open tab. If the browser won't copy one, the shelf shows it.
 - Removing the open book opens Keep the Light, so it gives up on a linked book too, with the notice. A link that's cut short gives up on nothing.
-- A tab that's been open since before the eight later words can't read a shelf or a manuscript that has one. If it saves over the shelf, this version takes back every book that was there, even one that the older tab removed. If it's used to write, its manuscript replaces the newer one.
+- If a tab from before the eight later words saves over a shelf that it can't read, this version takes back every book that was there, even one that the older tab removed.
 - If another tab removes the book that's open, Keep the Light opens here too.
-- Hands are judged, and a private book is checked as it opens, in a worker. Meanwhile the leaves are blank, and choosing another book gives up on it. With 99 hands that took about 0.3 s in Chromium on a desktop. A book that's contrived to have 1,900 took 30 s, at every opening.
+- Hands are judged, and a private book is checked as it opens, in a worker. Meanwhile the leaves are blank, and choosing another book gives up on it. With 99 hands that took about 0.3 s in Chromium on a desktop.
 - A private book's row, like a back number's, is worked out from its saved lines without playing them again.
 - A later version has to read today's links, give their books the same ids, and still bind them. That limits changes to the dictionary and the grammar, as the editions do.
 - If the saved places, the shelf or the manuscript can't be read, a notice names it as the game opens, at each visit until it's saved over. The game goes on without it, and the others are untouched. A tab that was open already keeps what it last read, and saves that with its next change.
