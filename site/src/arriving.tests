@@ -1,17 +1,13 @@
 // A new book is never lost in silence while it's being checked. A test's clock only moves in a
 // wait, so the check goes on until then.
-import json
 import test_tabs { BrowserTab, becomes_true, css, open_blank_tab, open_tab, wait }
-import ./authoring {
-  await_book, choose, manuscript_key, open_manuscript, open_written, private_books, shelf_key,
-  stored_books,
-}
-import ./playing { notices, open_book, place, save_key }
-import ./private_shelf { PrivateShelf }
+import ./authoring { await_book, choose, open_manuscript, open_written, private_books }
+import ./playing { notices, open_book, place }
 import ./rules/link { fragment_for }
 import ./rules/manuscript { Manuscript }
 import ./rules/samples { bells, bells_ending_with, leaves, moonrise, plan }
 import ./saved { Saved }
+import ./storing { Save, as_manuscript, as_places, as_shelf, open_with, stored_books }
 
 with test_tabs
 
@@ -64,13 +60,11 @@ test "a book is on the shelf as soon as Bind has closed the manuscript" {
   expect place(tab) == "The Garden Path, Page 1 of 4" and private_books(tab) == ["Leaves 4 pages"]
 }
 
-// A browser that has Bells on its shelf, and was last reading it.
-fn browser_with_bells() -> BrowserTab {
-  tab = open_blank_tab()
-  tab.store(:local, shelf_key, json.encode(PrivateShelf { books: [bells.fair_copy()] }))
-  tab.store(:local, save_key, json.encode(Saved { open_book: bells.book_id() }))
-  tab
-}
+// Bells is on the shelf, and was last being read.
+const reading_bells: List<Save> = [
+  as_shelf([bells.fair_copy()]),
+  as_places(Saved { open_book: bells.book_id() }),
+]
 
 const chimes = Manuscript { ..bells, title: "Chimes" }
 
@@ -114,8 +108,7 @@ fn open_title(tab: BrowserTab) -> Text {
 test "whatever happens while a linked book is checked, it's shelved or a notice names it" {
   set_time_limit(120s)
   step = each(Meanwhile.all)
-  tab = browser_with_bells()
-  tab.visit("/#{fragment_for(moonrise)}")
+  tab = open_with(reading_bells, address: "/#{fragment_for(moonrise)}")
   expect is_checking(tab) and not stored_books(tab).has(moonrise)
   carry_out(tab, step)
   expect open_title(tab) == step.opens
@@ -130,9 +123,7 @@ test "whatever happens while a linked book is checked, it's shelved or a notice 
 test "whatever happens while a newly bound book is checked, it's on the shelf" {
   set_time_limit(120s)
   step = each(Meanwhile.all)
-  tab = browser_with_bells()
-  tab.store(:local, manuscript_key, json.encode(moonrise))
-  tab.visit("/")
+  tab = open_with(reading_bells + [as_manuscript(moonrise)])
   open_manuscript(tab)
   close_by_binding(tab)
   carry_out(tab, step)
@@ -143,8 +134,10 @@ test "whatever happens while a newly bound book is checked, it's on the shelf" {
 
 test "a linked book that can't be finished is never shelved, and is refused just once" {
   set_time_limit(120s)
-  tab = browser_with_bells()
-  tab.visit("/#{fragment_for(bells_ending_with(plan("SLOW", "SLOW", "SILVER")))}")
+  tab = open_with(
+    reading_bells,
+    address: "/#{fragment_for(bells_ending_with(plan("SLOW", "SLOW", "SILVER")))}",
+  )
   tab.reload()
   expect stored_books(tab) == [bells.fair_copy()] and open_title(tab) == "Bells"
   expect notices(tab) == ["That book breaks the rules, so it can't be opened."]
@@ -155,8 +148,7 @@ test "a linked book that can't be finished is never shelved, and is refused just
 
 test "giving up on a link to a book that's on the shelf already gets no notice" {
   set_time_limit(120s)
-  tab = browser_with_bells()
-  tab.visit("/#{fragment_for(bells)}")
+  tab = open_with(reading_bells, address: "/#{fragment_for(bells)}")
   open_book(tab, "The Garden Path")
   expect open_title(tab) == "The Garden Path" and notices(tab) == []
 }

@@ -1,12 +1,8 @@
 // Steps that the page tests of private books share.
-import json
-import test_tabs { BrowserTab, becomes_true, css, open_blank_tab }
-import ./private_shelf { PrivateShelf }
+import test_tabs { BrowserTab, becomes_true, css }
 import ./rules/hand { Plan }
 import ./rules/manuscript { Manuscript }
-
-pub const manuscript_key = "adjective-eater-manuscript"
-pub const shelf_key = "adjective-eater-private"
+import ./storing { Save, as_manuscript, open_with }
 
 pub fn open_manuscript(tab: BrowserTab) {
   tab.click("Books")
@@ -35,9 +31,7 @@ pub fn write(tab: BrowserTab, written: Manuscript) {
 
 // A tab in which this manuscript has been written already, and is open.
 pub fn open_written(written: Manuscript) -> BrowserTab {
-  tab = open_blank_tab()
-  tab.store(:local, manuscript_key, json.encode(written))
-  tab.visit("/")
+  tab = open_with([as_manuscript(written)])
   open_manuscript(tab)
   tab
 }
@@ -74,12 +68,4 @@ pub fn private_books(tab: BrowserTab) -> List<Text> {
 pub fn choose(tab: BrowserTab, row: Int, button: Str) {
   tab.click("Books")
   tab.press_in(css(".private-books li:nth-child({row}) button", text: button), "enter")
-}
-
-pub fn stored_manuscript(tab: BrowserTab) -> Manuscript {
-  json.decode<Manuscript>(tab.stored(:local, manuscript_key) else "")
-}
-
-pub fn stored_books(tab: BrowserTab) -> List<Manuscript> {
-  json.decode<PrivateShelf>(tab.stored(:local, shelf_key) else `{}`).books
 }

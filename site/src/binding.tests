@@ -1,14 +1,12 @@
 // A bound book is exactly the manuscript on which Bind was chosen. A worker's job takes 10 ms of a
 // test's clock, which only moves in a wait, so the worm is at work until then.
-import json
 import test_tabs { BrowserTab, css, open_tab, wait }
-import ./authoring {
-  await_verdicts, bind, manuscript_key, open_manuscript, open_written, private_books, stored_books,
-}
+import ./authoring { await_verdicts, bind, open_manuscript, open_written, private_books }
 import ./playing { notices, place }
 import ./rules/link { fragment_for }
 import ./rules/manuscript { Manuscript }
 import ./rules/samples { bells, bells_ending_with, leaves, moonrise, plan }
+import ./storing { as_manuscript, miss, stored_books }
 
 with test_tabs
 
@@ -94,7 +92,7 @@ fn carry_out(tab: BrowserTab, step: Meanwhile) {
       open_manuscript(other)
       other.type("Note on page 1", "Ding.")
     }
-    :miss_another_tab => tab.store(:local, manuscript_key, json.encode(moonrise), is_heard: false)
+    :miss_another_tab => miss(tab, as_manuscript(moonrise))
     :close => tab.click("Close")
     :reload => tab.reload()
     :follow_a_link => tab.visit("/#{fragment_for(moonrise)}")

@@ -1,11 +1,13 @@
 // A save that can't be read gets a notice, so that it doesn't pass for a first visit.
-import json
-import test_tabs { BrowserTab, open_blank_tab }
-import ./authoring { bind, manuscript_key, open_bound, open_manuscript, private_books, shelf_key }
-import ./playing { notices, open_book, place, save_in, save_key, win_with }
-import ./private_shelf { PrivateShelf }
+import test_tabs { BrowserTab, open_tab }
+import ./authoring { bind, open_bound, open_manuscript, private_books }
+import ./playing { notices, open_book, place, win_with }
 import ./rules/library { books }
 import ./rules/samples { moonrise }
+import ./storing {
+  Save, as_manuscript, as_places, as_shelf, manuscript_key, miss, open_with, places_key, put,
+  save_in, shelf_key,
+}
 
 with test_tabs
 
@@ -23,7 +25,7 @@ fn open_played() -> BrowserTab {
 
 fn cut_and_reload(tab: BrowserTab, key: Str) {
   text = tab.stored(:local, key) else panic("nothing is saved")
-  tab.store(:local, key, text[..text.size - 3], is_heard: false)
+  miss(tab, Save { key, text: text[..text.size - 3] })
   tab.reload()
 }
 
@@ -37,7 +39,7 @@ fn manuscript_title(tab: BrowserTab) -> Text {
 test "saved places that are cut short get a notice, and the game goes on" {
   set_time_limit(120s)
   tab = open_played()
-  cut_and_reload(tab, save_key)
+  cut_and_reload(tab, places_key)
   expect notices(tab) == [places_notice] and place(tab) == "Keep the Light, Page 1 of 4"
   expect private_books(tab) == ["Moonrise 2 pages"] and manuscript_title(tab) == "Moonrise"
   win_with(tab, "THE STONE LIGHT FALLS")
@@ -56,16 +58,11 @@ test "a shelf or a manuscript that's cut short gets a notice that names it" {
   expect manuscript_title(tab) == if key == shelf_key { "Moonrise" } else { "" }
 }
 
-data Save { key: Text, text: Text, notice: Text }
-
-const saves = [
-  Save { key: save_key, text: json.encode(save_in(books[0], 1)), notice: places_notice },
-  Save {
-    key: shelf_key,
-    text: json.encode(PrivateShelf { books: [moonrise] }),
-    notice: shelf_notice,
-  },
-  Save { key: manuscript_key, text: json.encode(moonrise), notice: manuscript_notice },
+// Each save, and the notice that names it.
+const saves: List<(Save, Text)> = [
+  (as_places(save_in(books[0], 1)), places_notice),
+  (as_shelf([moonrise]), shelf_notice),
+  (as_manuscript(moonrise), manuscript_notice),
 ]
 
 // A value of the wrong type, a word that isn't known, and ways of not being JSON.
@@ -86,33 +83,30 @@ test "just the saves that can't be read are named, and none is changed by openin
 
   // Each bit stands for one of the saves.
   which = each(0..8)
-  tab = open_blank_tab()
-  var stored = List<Text>(), expected = List<Text>()
-  for at, save in saves {
+  var stored = List<Save>(), expected = List<Text>()
+  for at, (save, notice) in saves {
     is_damaged = (which >> at) & 1 == 1
-    stored.push(if is_damaged { damaged(save.text)[(which + at) % 7] } else { save.text })
-    if is_damaged { expected.push(save.notice) }
-    tab.store(:local, save.key, stored[at])
+    text = if is_damaged { damaged(save.text)[(which + at) % 7] } else { save.text }
+    stored.push(Save { ..save, text })
+    if is_damaged { expected.push(notice) }
   }
 
-  tab.visit("/")
+  tab = open_with(stored)
   expect notices(tab).sorted() == expected.sorted()
-  for at, save in saves { expect tab.stored(:local, save.key) == stored[at] }
+  for save in stored { expect tab.stored(:local, save.key) == save.text }
 }
 
 test "a save that's damaged while the game is open is named if that's heard, and nothing is lost" {
   set_time_limit(120s)
-  tab = open_blank_tab()
-  for save in saves { tab.store(:local, save.key, save.text) }
-  tab.visit("/")
-  save = saves[each(0..3)]
+  tab = open_with(saves.map(((save, _)) => save))
+  (save, notice) = saves[each(0..3)]
   is_heard = each(true, false)
-  tab.store(:local, save.key, save.text[1..], is_heard: is_heard)
+  put(tab, Save { ..save, text: save.text[1..] }, is_heard: is_heard)
   tab.click("Shuffle")
   open_manuscript(tab)
   tab.type("Title", "Mine")
   bind(tab)
-  expect notices(tab) == if is_heard { [save.notice] } else { [] }
+  expect notices(tab) == if is_heard { [notice] } else { [] }
 
   // The tab has saved what it last read, with its changes.
   tab.reload()
@@ -123,11 +117,10 @@ test "a save that's damaged while the game is open is named if that's heard, and
 
 test "nothing saved gets no notice, and nor does the first version's save" {
   set_time_limit(120s)
-  tab = open_blank_tab()
-  tab.visit("/")
+  tab = open_tab("/")
   expect manuscript_title(tab) == "" and notices(tab) == []
   line = `{"sentence":"THE STONE LIGHT FALLS","has_star":true}`
-  tab.store(:local, save_key, `{"open_book":"light","bookmarks":{"light":[` + line + `]}}`)
+  tab.store(:local, places_key, `{"open_book":"light","bookmarks":{"light":[` + line + `]}}`)
   tab.reload()
   expect notices(tab) == [] and place(tab) == "Keep the Light, Page 2 of 4"
 }

@@ -1,6 +1,7 @@
 import test_tabs { open_tab }
 import ./playing { arrange, dine_on, open_book, sentence, win_with }
 import ./rules/words { spell }
+import ./storing { places_key }
 
 with test_tabs
 
@@ -36,7 +37,7 @@ test "a save that can't be read starts the first book" {
     `nonsense`,
     `{"open_book":"gone","bookmarks":{"light":[{"sentence":"ZEBRA","has_star":true}]}}`,
   ] {
-    tab.store(:local, "adjective-eater", text)
+    tab.store(:local, places_key, text)
     tab.reload()
     expect tab.is_visible("Page 1 of 4") and sentence(tab) == "THE LIGHT STONE FALLS"
   }
@@ -74,7 +75,7 @@ test "an old save finishes the last edition, and then the press goes back to its
     `{"sentence":"THE GIANT TURNS PAPER GOLD DARK GREEN","has_star":true}`,
   ]
   opening = `{"open_book":"edition-1000000","edition":1000000,"bookmarks":{"edition-1000000":[`
-  tab.store(:local, "adjective-eater", opening + lines.join(",") + `]}}`)
+  tab.store(:local, places_key, opening + lines.join(",") + `]}}`)
   tab.reload()
   expect sentence(tab) == "THE GIANT TURNS PAPER GREEN LOST STONE"
   win_with(tab, "THE GIANT LOST PAPER STONE GREEN TURNS")

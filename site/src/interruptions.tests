@@ -1,8 +1,9 @@
 // Two tabs play Keep the Light in any order, and are compared with a plain model after each step.
 import random
 import test_tabs { BrowserTab, css, open_tab }
-import ./playing { dine_on, first_book, open_book, open_with, save_in, sentence, stars, win_with }
+import ./playing { dine_on, first_book, open_book, sentence, stars, win_with }
 import ./rules/library { books }
+import ./storing { open_at }
 
 with test_tabs
 
@@ -71,7 +72,7 @@ test "no reload, book or tab changes a page's order, its hints or its star" {
   set_time_limit(120s)
   seed = each(0..8)
   pages = seed % 4
-  tabs = [open_with(save_in(books[0], pages)), open_tab("/")]
+  tabs = [open_at(books[0], pages), open_tab("/")]
   var model = Model { stars: List.filled(pages, true), order: sentence(tabs[0]) }
 
   // The last win shows whether the star was still to be had.

@@ -1,10 +1,11 @@
 // A book shows a note's lines as they were written.
 import test_tabs { BrowserTab, css, open_tab, wait }
-import ./authoring { await_book, bind, open_written, stored_books }
-import ./rules/link { fragment_for }
+import ./authoring { await_book, bind, open_written }
 import ./rules/hand { Plan }
+import ./rules/link { fragment_for }
 import ./rules/manuscript { Manuscript }
 import ./rules/samples { moonrise }
+import ./storing { stored_books }
 
 with test_tabs
 

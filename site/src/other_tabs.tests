@@ -1,37 +1,28 @@
 // What a tab does with a save that another tab, or another version, has written.
-import json
 import test_tabs { BrowserTab, css, open_tab }
 import ./attempt { Attempt }
-import ./playing {
-  arrange, dine_on, first_book, open_book, open_with, place, save_in, save_key, sentence, stars,
-  win_with,
-}
+import ./playing { arrange, dine_on, first_book, open_book, place, sentence, stars, win_with }
 import ./rules/book { Book }
 import ./rules/library { books }
 import ./rules/press { print_edition }
 import ./rules/words { spell }
 import ./saved { Saved, SavedLine }
+import ./storing { as_places, miss, open_at, open_with, save_in, stored_places }
 
 with test_tabs
 
-fn miss(tab: BrowserTab, saved: Saved) {
-  tab.store(:local, save_key, json.encode(saved), is_heard: false)
-}
-
-fn stored(tab: BrowserTab) -> Saved { json.decode<Saved>(tab.stored(:local, save_key) else "") }
-
 test "winning an old page doesn't undo the pages that another tab has won" {
-  tab = open_with(save_in(books[0], 0))
+  tab = open_at(books[0], 0)
   arrange(tab, "THE STONE LIGHT FALLS")
-  miss(tab, save_in(books[0], 3))
+  miss(tab, as_places(save_in(books[0], 3)))
   tab.click("Let the worm dine")
   tab.reload()
   expect place(tab) == "Keep the Light, Page 4 of 4"
 }
 
 test "opening a book doesn't undo the pages that another tab has won" {
-  tab = open_with(save_in(books[2], 0))
-  miss(tab, save_in(books[0], 3))
+  tab = open_at(books[2], 0)
+  miss(tab, as_places(save_in(books[0], 3)))
   open_book(tab, "Keep the Light")
   expect place(tab) == "Keep the Light, Page 4 of 4"
   tab.reload()
@@ -39,8 +30,8 @@ test "opening a book doesn't undo the pages that another tab has won" {
 }
 
 test "the next edition isn't skipped when another tab has begun it" {
-  tab = open_with(save_in(print_edition(1), 5))
-  miss(tab, save_in(print_edition(2), 2, edition: 2))
+  tab = open_at(print_edition(1), 5)
+  miss(tab, as_places(save_in(print_edition(2), 2, edition: 2)))
   tab.click("Open the next book")
   expect place(tab) == "Edition No. 2, Page 3 of 5"
 }
@@ -48,10 +39,10 @@ test "the next edition isn't skipped when another tab has begun it" {
 test "opening a book doesn't rub out lines that only another version can read" {
   var saved = save_in(books[0], 0)
   saved.bookmarks["garden"] = [SavedLine { sentence: "THE OLD MAN EMPTY ZEBRAS", has_star: true }]
-  tab = open_with(saved)
+  tab = open_with([as_places(saved)])
   open_book(tab, "The Garden Path")
   expect place(tab) == "The Garden Path, Page 1 of 4"
-  expect stored(tab).bookmarks == saved.bookmarks
+  expect stored_places(tab).bookmarks == saved.bookmarks
 }
 
 type Step = play_on | shuffle | open_written_book | open_edition
@@ -87,16 +78,16 @@ test "whatever a tab has missed, it loses nothing that's saved, and shows the pl
   missed.open_book = other.id
 
   step = each(Step.all.filter(it => it != :shuffle or pages < book.drafts.size))
-  tab = open_with(save_in(book, pages))
+  tab = open_at(book, pages)
 
   // Moving a tile makes a tab catch up, so the winning order is made first.
   if step == :play_on and book.drafts.get(pages) is some(draft) {
     arrange(tab, spell(draft.answers[0]))
   }
 
-  miss(tab, missed)
+  miss(tab, as_places(missed))
   take_step(tab, step, book, pages)
-  now = stored(tab)
+  now = stored_places(tab)
   for id, lines in missed.bookmarks { expect now.bookmarks[id].strip_prefix(lines) is not none }
 
   // An edition leaves the shelf only when it's finished.
@@ -109,7 +100,7 @@ test "whatever a tab has missed, it loses nothing that's saved, and shows the pl
 
 test "wins that couldn't be saved are saved with the next one that can be" {
   set_time_limit(120s)
-  tab = open_with(save_in(books[0], 0))
+  tab = open_at(books[0], 0)
   tab.set_storage_full(true)
   for text in first_book[..2] { win_with(tab, text) }
   tab.set_storage_full(false)
@@ -120,7 +111,7 @@ test "wins that couldn't be saved are saved with the next one that can be" {
 
 test "a reload comes back to an edition that another tab has taken off the shelf" {
   set_time_limit(120s)
-  tab = open_with(save_in(print_edition(1), 5))
+  tab = open_at(print_edition(1), 5)
   open_tab("/").click("Open the next book")
   tab.click("Start this book again")
   tab.click("Start again")
@@ -132,7 +123,7 @@ test "a reload comes back to an edition that another tab has taken off the shelf
 test "a visit begins at the place that was open, whichever edition is on the shelf" {
   set_time_limit(120s)
   book = each(books + [print_edition(1), print_edition(12), print_edition(1_000_000)])
-  tab = open_with(save_in(book, 2, edition: each(1, 12)))
+  tab = open_with([as_places(save_in(book, 2, edition: each(1, 12)))])
   expect place(tab) == "{book.title}, Page 3 of {book.drafts.size}"
 }
 
@@ -145,24 +136,24 @@ fn save_with(attempt: Attempt) -> Saved {
 
 test "a star that another tab has lost is lost here, even if this tab hasn't heard" {
   set_time_limit(120s)
-  tab = open_with(save_in(books[0], 0))
+  tab = open_at(books[0], 0)
   arrange(tab, "THE STONE LIGHT FALLS")
   lost = each(Attempt { pages_won: 0, given: 0 }, Attempt { pages_won: 0, is_spoiled: true })
-  miss(tab, save_with(lost))
+  miss(tab, as_places(save_with(lost)))
   if each(true, false) { tab.click("Shuffle") }
   win_with(tab, "THE STONE LIGHT FALLS")
-  expect stars(tab) == [false] and not stored(tab).bookmarks["light"][0].has_star
+  expect stars(tab) == [false] and not stored_places(tab).bookmarks["light"][0].has_star
 }
 
 test "a tab that's still on an earlier page changes nothing about the later one" {
   set_time_limit(120s)
-  tab = open_with(save_in(books[0], 0))
+  tab = open_at(books[0], 0)
   button = each("Shuffle", "Hint", "Let the worm dine")
   if button == "Let the worm dine" and each(true, false) { arrange(tab, "THE STONE LIGHT FALLS") }
   later = save_with(Attempt { pages_won: 1, order: "COLD FAST FALLS LIGHT THE" })
-  miss(tab, later)
+  miss(tab, as_places(later))
   tab.click(button)
-  expect stored(tab) == later
+  expect stored_places(tab) == later
   expect sentence(tab) == "COLD FAST FALLS LIGHT THE" and tab.texts(css(".hint")).join("") == ""
 }
 
@@ -181,11 +172,11 @@ test "a winning dinner keeps its own hint while another tab plays the next page"
 }
 
 test "a win still counts in a tab that missed the book being started again and played up to it" {
-  tab = open_with(save_in(books[0], 1))
+  tab = open_at(books[0], 1)
   arrange(tab, "THE COLD LIGHT FALLS FAST")
   var replayed = save_in(books[0], 1)
   replayed.bookmarks["light"][0].has_star = false
-  miss(tab, replayed)
+  miss(tab, as_places(replayed))
   tab.click("Let the worm dine")
   expect place(tab) == "Keep the Light, Page 3 of 4" and stars(tab) == [false, true]
 }
@@ -206,7 +197,7 @@ test "an order that isn't just the page's tiles is laid out afresh, and its star
     ("COLD FAST FALLS LIGHT THE STONE", -1),
     ("COLD FAST FALLS LIGHT THE ZEBRA", 0),
   )
-  tab = open_with(save_with(Attempt { pages_won: 1, order, given }))
+  tab = open_with([as_places(save_with(Attempt { pages_won: 1, order, given }))])
   expect sentence(tab) == "THE LIGHT FALLS FAST COLD"
   expect tab.has_text(css(".hint"), "(Another hint will move a word.)")
   win_with(tab, "THE COLD LIGHT FALLS FAST")
@@ -215,7 +206,7 @@ test "an order that isn't just the page's tiles is laid out afresh, and its star
 
 test "a hint that couldn't be saved still works, and still costs the star" {
   set_time_limit(120s)
-  tab = open_with(save_in(books[0], 0))
+  tab = open_at(books[0], 0)
   tab.set_storage_full(true)
   tab.click("Hint")
   if each(true, false) {

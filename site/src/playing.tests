@@ -1,9 +1,5 @@
 // Steps that the page tests share.
-import json
-import test_tabs { BrowserTab, css, open_blank_tab }
-import ./rules/book { Book }
-import ./rules/words { spell }
-import ./saved { Edition, Saved, SavedLine }
+import test_tabs { BrowserTab, css }
 
 pub fn sentence(tab: BrowserTab) -> Text { tab.texts(css(".tile .word")).join(" ") }
 
@@ -57,23 +53,3 @@ pub const first_book: List<Text> = [
   "GOLD STARS LIGHT THE FAST FALLS",
   "THE LIGHT FALLS NEAR DARK STARS",
 ]
-
-pub const save_key = "adjective-eater"
-
-// A save in which this book is open, and its first few pages have been won.
-pub fn save_in(book: Book, pages: Int, edition: Edition = 1) -> Saved {
-  var saved = Saved { open_book: book.id, edition }
-  saved.bookmarks[book.id] = book.drafts[..pages].map(draft => SavedLine {
-    sentence: spell(draft.answers[0]),
-    has_star: true,
-  })
-
-  saved
-}
-
-pub fn open_with(saved: Saved) -> BrowserTab {
-  tab = open_blank_tab()
-  tab.store(:local, save_key, json.encode(saved))
-  tab.visit("/")
-  tab
-}

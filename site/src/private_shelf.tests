@@ -1,18 +1,17 @@
 // Copying and removing private books.
-import json
 import test_tabs { BrowserTab, css, open_tab }
 import ./authoring {
-  await_book, bind, choose, manuscript_key, open_bound, open_manuscript, open_written,
-  private_books, shelf_key, stored_manuscript,
+  await_book, bind, choose, open_bound, open_manuscript, open_written, private_books,
 }
-import ./playing { arrange, open_book, place, save_key, stars, win_with }
+import ./playing { arrange, open_book, place, stars, win_with }
 import ./rules/hand { Plan }
 import ./rules/samples { bells, moonrise }
 import ./saved { Saved }
+import ./storing {
+  as_manuscript, as_places, as_shelf, miss, put, shelf_key, stored_manuscript, stored_places,
+}
 
 with test_tabs
-
-fn stored(tab: BrowserTab) -> Saved { json.decode<Saved>(tab.stored(:local, save_key) else "") }
 
 fn remove_book(tab: BrowserTab, row: Int) {
   choose(tab, row, "Remove")
@@ -53,7 +52,7 @@ test "Edit a copy asks only before it overwrites different work" {
     (Manuscript { ..bells, title: "Bells " }, false),
     (Manuscript { pages: [Plan { note: "A start." }] }, true),
   )
-  tab.store(:local, manuscript_key, json.encode(work), is_heard: false)
+  miss(tab, as_manuscript(work))
   choose(tab, 1, "Edit a copy")
   expect tab.is_visible("Overwrite the manuscript?") == asks
   if asks {
@@ -80,7 +79,8 @@ test "Remove asks first, and leaves the book that's open alone if that's another
   remove_book(tab, 1)
   tab.reload()
   expect place(tab) == "The Garden Path, Page 2 of 4" and stars(tab) == [true]
-  expect stored(tab).bookmarks.keys() == ["garden"] and stored(tab).attempts.is_empty()
+  expect stored_places(tab).bookmarks.keys() == ["garden"]
+    and stored_places(tab).attempts.is_empty()
 }
 
 test "a book that another tab removes closes, and a question about it can't rub out the next one" {
@@ -100,21 +100,21 @@ test "a tab that missed a book's removal saves nothing in it" {
   set_time_limit(120s)
   tab = open_bound(bells)
   arrange(tab, "THE GLASS SILVER RINGS")
-  tab.store(:local, shelf_key, json.encode(PrivateShelf {}), is_heard: false)
-  tab.store(:local, save_key, json.encode(Saved {}), is_heard: false)
+  miss(tab, as_shelf([]))
+  miss(tab, as_places(Saved {}))
   tab.click(each("Hint", "Let the worm dine"))
-  expect place(tab) == "Keep the Light, Page 1 of 4" and stored(tab) == Saved {}
+  expect place(tab) == "Keep the Light, Page 1 of 4" and stored_places(tab) == Saved {}
   expect tab.is_visible("Let the worm dine")
 }
+
+// What another tab leaves when it binds a book, having last read only Bells.
+const their_shelf =
+  as_shelf([Manuscript { ..bells, title: "Theirs" }, bells].map(it => it.fair_copy()))
 
 test "a tab that missed another's book keeps it when it binds its own" {
   set_time_limit(120s)
   tab = open_bound(bells)
-  theirs = PrivateShelf {
-    books: [Manuscript { ..bells, title: "Theirs" }, bells].map(it => it.fair_copy()),
-  }
-
-  tab.store(:local, shelf_key, json.encode(theirs), is_heard: false)
+  miss(tab, their_shelf)
   open_manuscript(tab)
   tab.type("Title", "Mine")
   bind(tab)
@@ -138,20 +138,16 @@ test "a book can be written, bound and played when the browser can't save it" {
   expect place(tab) == "Unsaved, Page 2 of 3"
 }
 
-// What a tab from before the later words leaves when it binds a book, having last read only Bells.
+// A tab of an older version sets aside a shelf that it can't read, and saves its own.
 fn bind_in_older_tab(tab: BrowserTab, is_heard: Bool) {
-  theirs = PrivateShelf {
-    books: [Manuscript { ..bells, title: "Theirs" }, bells].map(it => it.fair_copy()),
-  }
-
   tab.store(:local, "{shelf_key}.unread", tab.stored(:local, shelf_key) else "", is_heard: is_heard)
-  tab.store(:local, shelf_key, json.encode(theirs), is_heard: is_heard)
+  put(tab, their_shelf, is_heard: is_heard)
 }
 
 test "a book that an older version's tab saved over comes back, until it's removed" {
   set_time_limit(120s)
   tab = open_written(moonrise)
-  tab.store(:local, shelf_key, json.encode(PrivateShelf { books: [bells.fair_copy()] }))
+  put(tab, as_shelf([bells.fair_copy()]))
   bind(tab)
   win_with(tab, "THE AMBER MOON SINGS")
   notices = each("at once", "at the next move", "at the next visit")
@@ -168,7 +164,7 @@ test "a book that an older version's tab saved over comes back, until it's remov
 
 test "no book is taken back over a shelf that can't be read, or from text that can't" {
   set_time_limit(120s)
-  (good, bad) = (json.encode(PrivateShelf { books: [bells] }), Text(`{"books":[{"pages":7}]}`))
+  (good, bad) = (as_shelf([bells]).text, Text(`{"books":[{"pages":7}]}`))
   (kept, set_aside) = each((good, bad), (bad, good))
   tab = open_tab("/")
   tab.store(:local, shelf_key, kept)

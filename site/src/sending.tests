@@ -1,9 +1,10 @@
 import test_tabs { BrowserTab, css, open_tab }
-import ./authoring { await_book, choose, open_bound, private_books, shelf_key }
-import ./playing { open_book, place, save_key, sentence, stars, win_with }
+import ./authoring { await_book, choose, open_bound, private_books }
+import ./playing { open_book, place, sentence, stars, win_with }
 import ./rules/samples {
   awkward_title, bells, bells_ending_with, first_link, first_link_id, moonrise, plan,
 }
+import ./storing { places_key, shelf_key }
 
 with test_tabs
 
@@ -71,7 +72,7 @@ test "the first link opens at the place that the first version saved" {
   set_time_limit(120s)
   tab = open_tab("/")
   line = `{"sentence":"THE GLASS SILVER RINGS","has_star":true}`
-  tab.store(:local, save_key, `{"bookmarks":{"` + first_link_id + `":[` + line + `]}}`)
+  tab.store(:local, places_key, `{"bookmarks":{"` + first_link_id + `":[` + line + `]}}`)
   tab.click("Books")
   follow(tab, first_link, true)
   expect place(tab) == "{awkward_title}, Page 2 of 3" and tab.count(css(".shelf")) == 0
@@ -88,7 +89,7 @@ const bad_links: List<Text> = [
 ]
 
 fn all_saved(tab: BrowserTab) -> List<Text?> {
-  [tab.stored(:local, save_key), tab.stored(:local, shelf_key)]
+  [tab.stored(:local, places_key), tab.stored(:local, shelf_key)]
 }
 
 test "a link that's cut short, or whose book can't be bound, gets a notice and changes nothing" {

@@ -1,7 +1,8 @@
-import test_tabs { BrowserTab, css, open_blank_tab, open_tab, wait }
-import ../playing { open_book, open_with, place, save_in, save_key, stars, win_with }
+import test_tabs { BrowserTab, css, open_tab, wait }
+import ../playing { open_book, place, stars, win_with }
 import ../rules/press { print_edition }
 import ../saved { Saved }
+import ../storing { Save, as_places, open_with, places_key, save_in }
 
 with test_tabs
 
@@ -61,7 +62,6 @@ test "a finished edition is kept, and can be opened, copied and started again" {
 
 test "editions that were left behind before there were back numbers are listed" {
   set_time_limit(120s)
-  tab = open_blank_tab()
   save = [
     `{"open_book":"edition-3","edition":3,"bookmarks":{"edition-1":[`,
     `{"sentence":"THE NEAR LIGHT GREEN SAILS","has_star":false},`,
@@ -76,8 +76,7 @@ test "editions that were left behind before there were back numbers are listed" 
     `{"sentence":"THE OLD BLIND DRY SALT GRAVE DREAMS","has_star":false}],"edition-3":[`,
     `{"sentence":"THE OPEN FAST ROCKS LOST","has_star":true}]}}`,
   ]
-  tab.store(:local, save_key, save.join(""))
-  tab.visit("/")
+  tab = open_with([Save { key: places_key, text: save.join("") }])
   expect place(tab) == "Edition No. 3, Page 2 of 5"
   expect tab.has_text(css(".stake"), "This page's star is still to be had.")
   expect editions(tab) == [
@@ -95,7 +94,7 @@ test "every edition with a won page can be opened at its place, after the press 
   pages = each(1, 5)
   var saved = save_in(print_edition(newest), 5, edition: newest)
   for id, lines in save_in(print_edition(older), pages).bookmarks { saved.bookmarks[id] = lines }
-  tab = open_with(saved)
+  tab = open_with([as_places(saved)])
   tab.click("Open the next book")
   for (number, won) in [(older, pages), (newest, 5)] {
     tab.click("Books")
@@ -107,7 +106,7 @@ test "every edition with a won page can be opened at its place, after the press 
 
 test "with no back numbers there's no list" {
   newest = each(1, 2)
-  tab = open_with(Saved { edition: newest })
+  tab = open_with([as_places(Saved { edition: newest })])
   tab.click("Books")
   expect tab.is_visible("Back numbers") == (newest == 2)
   expect tab.count(css(".back-numbers")) == newest - 1
@@ -118,7 +117,7 @@ fn open_long_shelf() -> BrowserTab {
   var saved = Saved { edition: 501 }
   lines = save_in(print_edition(1), 5).bookmarks["edition-1"]
   for number in 1..=500 { saved.bookmarks["edition-{number}"] = lines }
-  tab = open_with(saved)
+  tab = open_with([as_places(saved)])
   tab.click("Books")
   tab
 }

@@ -1,6 +1,7 @@
 import test_tabs { BrowserTab, css, open_tab, wait }
-import ../playing { arrange, open_with, save_in, win_with }
+import ../playing { arrange, win_with }
 import ../rules/library { books }
+import ../storing { open_at }
 
 with test_tabs
 
@@ -43,7 +44,7 @@ fn is_whole(tab: BrowserTab, within: Str) -> Bool {
 
 test "a well-fed worm is all in sight on a phone, at rest, at the first word and at the end" {
   set_time_limit(120s)
-  tab = open_with(save_in(books[3], 4))
+  tab = open_at(books[3], 4)
   tab.resize(each(320, 360), 800)
   tab.set_reduced_motion(true)
   expect tab.count(css(".segment")) >= 11 and is_whole(tab, ".lane")

@@ -1,6 +1,7 @@
 import test_tabs { BrowserTab, css, open_tab }
-import ../playing { dine_on, first_book, open_with, save_in, sentence, win_with }
+import ../playing { dine_on, first_book, sentence, win_with }
 import ../rules/library { books }
+import ../storing { open_at }
 
 with test_tabs
 
@@ -42,7 +43,7 @@ test "a book is only started again if the player confirms it" {
 }
 
 test "the keyboard goes to the top of the new page, whichever way the ending is left" {
-  tab = open_with(save_in(books[0], 4))
+  tab = open_at(books[0], 4)
   button = each("Open the next book", "Start this book again")
   tab.press_in(button, "enter")
   if button == "Start this book again" { tab.press_in("Start again", "enter") }

@@ -1,7 +1,8 @@
 import test_tabs { css, open_tab, wait }
-import ../playing { open_book, open_with, save_in, win_with }
+import ../playing { open_book, win_with }
 import ../rules/library { books }
 import ../rules/press { print_edition }
+import ../storing { open_at }
 
 with test_tabs
 
@@ -33,7 +34,7 @@ test "a later page shows its own note and nudge, and its goal for the words that
 
 test "on a phone of 360 by 800, the buttons of a book's first page are on the screen" {
   set_time_limit(120s)
-  tab = open_with(save_in(each(books + [print_edition(1)]), 0))
+  tab = open_at(each(books + [print_edition(1)]), 0)
   tab.resize(360, 800)
   wait(1s)
   for button in ["Shuffle", "Let the worm dine", "Hint"] {

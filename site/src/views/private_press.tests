@@ -1,13 +1,9 @@
-import json
 import test_tabs { BrowserTab, css, open_tab, wait }
-import ../authoring {
-  await_book, await_verdicts, bind, open_bound, open_manuscript, open_written, private_books,
-  shelf_key, stored_manuscript,
-}
+import ../authoring { await_book, await_verdicts, bind, open_bound, open_written, private_books }
 import ../playing { arrange, open_book, place, sentence, stars, win_with }
-import ../private_shelf { PrivateShelf }
 import ../rules/manuscript { Manuscript }
 import ../rules/samples { bells, bells_ending_with, dark_pages, long_pages, plan }
+import ../storing { as_shelf, put, stored_manuscript }
 
 with test_tabs
 
@@ -118,7 +114,7 @@ test "a saved book that's been tampered with isn't opened" {
   set_time_limit(120s)
   tab = open_tab("/")
   books = [bells_ending_with(plan("SLOW", "SLOW", "SILVER"))]
-  tab.store(:local, shelf_key, json.encode(PrivateShelf { books }))
+  put(tab, as_shelf(books))
   tab.click("Books")
   tab.click(css(".private-book"))
   await_book(tab)

@@ -1,10 +1,11 @@
 import test_tabs { css, open_tab, role, wait }
 import ../authoring { open_bound }
-import ../playing { arrange, open_with, save_in, win_with }
+import ../playing { arrange, win_with }
 import ../rules/manuscript { Manuscript }
 import ../rules/press { print_edition }
 import ../rules/samples { plan, wide_page }
 import ../rules/words { spell }
+import ../storing { open_at }
 
 with test_tabs
 
@@ -36,7 +37,7 @@ test "words that aren't a sentence have no readings or tree, and the worm says w
 
 test "a reading of seven long words can be read on a phone" {
   set_time_limit(120s)
-  tab = open_with(save_in(print_edition(203), 4))
+  tab = open_at(print_edition(203), 4)
   tab.resize(360, 800)
   arrange(tab, "THE SECRET TURNS HOLLOW EMPTY SILVER STILL")
   expect not tab.overflows_horizontally(css(".cell"))
@@ -46,7 +47,7 @@ test "a reading of seven long words can be read on a phone" {
 test "every word fits its tile and its place in a reading, at any width" {
   set_time_limit(120s)
   book = print_edition(each(3, 51, 203, 7165))
-  tab = open_with(save_in(book, 4))
+  tab = open_at(book, 4)
   arrange(tab, spell(book.drafts[4].answers[0]))
   for width in [320, 360, 390, 600, 670, 700, 790, 1000, 1100, 1280] {
     tab.resize(width, 800)

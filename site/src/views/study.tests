@@ -1,7 +1,8 @@
 import test_tabs { BrowserTab, css, open_tab, role }
-import ../authoring { open_manuscript, open_written, stored_manuscript, write, write_page }
+import ../authoring { open_manuscript, open_written, write, write_page }
 import ../rules/manuscript { Manuscript }
 import ../rules/samples { bells, long_pages, plan }
+import ../storing { stored_manuscript }
 
 with test_tabs
 
