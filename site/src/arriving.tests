@@ -1,19 +1,19 @@
-// A new book is never lost in silence while it's being checked. A test's clock only moves in a
-// wait, so the check goes on until then.
+// A new book is never lost in silence while it's being checked.
 import test_tabs { BrowserTab, becomes_true, css, open_blank_tab, open_tab, wait }
-import ./authoring { await_book, choose, open_manuscript, open_written, private_books }
+import ./authoring {
+  await_book, is_checking, open_manuscript, open_private_book, open_written, private_books,
+  remove_book,
+}
 import ./playing { notices, open_book, place }
 import ./rules/link { fragment_for }
 import ./rules/manuscript { Manuscript }
-import ./rules/samples { bells, bells_ending_with, leaves, moonrise, plan }
+import ./rules/samples { bells, faulty_bells, leaves, moonrise }
 import ./saved { Saved }
 import ./storing { Save, as_manuscript, as_places, as_shelf, open_with, stored_books }
 
 with test_tabs
 
 const moonrise_notice = "“Moonrise” wasn't put on your shelf. To get it, open its link again."
-
-fn is_checking(tab: BrowserTab) -> Bool { tab.count(css(".opening")) == 1 }
 
 test "a reload while a linked book is being checked goes on to open it, and only that once" {
   set_time_limit(5m)
@@ -87,14 +87,8 @@ fn carry_out(tab: BrowserTab, step: Meanwhile) {
     :paste_the_same => tab.visit("/#{fragment_for(moonrise)}")
     :load_a_cut_link => tab.visit("/?again#book=e")
     :choose_a_cover => open_book(tab, "The Garden Path")
-    :choose_bells => {
-      tab.click("Books")
-      tab.press_in(css(".private-book", showing: "Bells"), "enter")
-    }
-    :remove_bells => {
-      choose(tab, stored_books(tab).size, "Remove")
-      tab.press_in("Remove it", "enter")
-    }
+    :choose_bells => open_private_book(tab, "Bells")
+    :remove_bells => remove_book(tab, stored_books(tab).size)
     :paste_another_link => tab.visit("/#{fragment_for(chimes)}")
     :load_another_link => tab.visit("/?again#{fragment_for(chimes)}")
   }
@@ -134,10 +128,7 @@ test "whatever happens while a newly bound book is checked, it's on the shelf" {
 
 test "a linked book that can't be finished is never shelved, and is refused just once" {
   set_time_limit(120s)
-  tab = open_with(
-    reading_bells,
-    address: "/#{fragment_for(bells_ending_with(plan("SLOW", "SLOW", "SILVER")))}",
-  )
+  tab = open_with(reading_bells, address: "/#{fragment_for(faulty_bells)}")
   tab.reload()
   expect stored_books(tab) == [bells.fair_copy()] and open_title(tab) == "Bells"
   expect notices(tab) == ["That book breaks the rules, so it can't be opened."]

@@ -40,6 +40,10 @@ pub fn await_verdicts(tab: BrowserTab) {
   expect becomes_true(60s, () => tab.count(css(".pending")) == 0)
 }
 
+// Whether a private book is on its way. A test's clock only moves in a wait, so the check goes on
+// until then.
+pub fn is_checking(tab: BrowserTab) -> Bool { tab.count(css(".opening")) == 1 }
+
 pub fn await_book(tab: BrowserTab) {
   expect becomes_true(60s, () => tab.count(css(".study, .opening")) == 0)
 }
@@ -68,4 +72,16 @@ pub fn private_books(tab: BrowserTab) -> List<Text> {
 pub fn choose(tab: BrowserTab, row: Int, button: Str) {
   tab.click("Books")
   tab.press_in(css(".private-books li:nth-child({row}) button", text: button), "enter")
+}
+
+pub fn open_private_book(tab: BrowserTab, title: Str) {
+  tab.click("Books")
+  tab.press_in(css(".private-book", showing: title), "enter")
+}
+
+pub fn remove_book(tab: BrowserTab, row: Int) {
+  choose(tab, row, "Remove")
+  tab.press_in("Remove it", "enter")
+  expect tab.is_focused("Write a book")
+  tab.click("Close")
 }

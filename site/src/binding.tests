@@ -5,7 +5,7 @@ import ./authoring { await_verdicts, bind, open_manuscript, open_written, privat
 import ./playing { notices, place }
 import ./rules/link { fragment_for }
 import ./rules/manuscript { Manuscript }
-import ./rules/samples { bells, bells_ending_with, leaves, moonrise, plan }
+import ./rules/samples { bells, faulty_bells, leaves, moonrise }
 import ./storing { as_manuscript, miss, stored_books }
 
 with test_tabs
@@ -126,7 +126,7 @@ test "whatever happens while Bind waits, it binds what was chosen or says that i
 
 test "a waiting Bind shelves nothing if a hand turns out to be faulty" {
   set_time_limit(120s)
-  tab = open_written(bells_ending_with(plan("SLOW", "SLOW", "SILVER")))
+  tab = open_written(faulty_bells)
   bind_early(tab)
   wait(200ms)
   expect tab.is_visible("Page 3 has a faulty hand.") and stored_books(tab) == []

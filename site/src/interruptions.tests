@@ -1,7 +1,7 @@
 // Two tabs play Keep the Light in any order, and are compared with a plain model after each step.
 import random
 import test_tabs { BrowserTab, css, open_tab }
-import ./playing { dine_on, first_book, open_book, sentence, stars, win_with }
+import ./playing { dine_on, first_book, open_book, sentence, stars, start_over, win_with }
 import ./rules/library { books }
 import ./storing { open_at }
 
@@ -26,8 +26,7 @@ fn win_page(tab: BrowserTab, edit model: Model) {
   var won = model.stars + [not model.has_slipped]
   expect stars(tab) == won
   if won.size == first_book.size {
-    tab.click("Start this book again")
-    tab.click("Start again")
+    start_over(tab)
     won = []
   }
 

@@ -1,7 +1,9 @@
 // What a tab does with a save that another tab, or another version, has written.
 import test_tabs { BrowserTab, css, open_tab }
 import ./attempt { Attempt }
-import ./playing { arrange, dine_on, first_book, open_book, place, sentence, stars, win_with }
+import ./playing {
+  arrange, dine_on, first_book, open_book, place, sentence, stars, start_over, win_with,
+}
 import ./rules/book { Book }
 import ./rules/library { books }
 import ./rules/press { print_edition }
@@ -113,8 +115,7 @@ test "a reload comes back to an edition that another tab has taken off the shelf
   set_time_limit(120s)
   tab = open_at(print_edition(1), 5)
   open_tab("/").click("Open the next book")
-  tab.click("Start this book again")
-  tab.click("Start again")
+  start_over(tab)
   win_with(tab, spell(print_edition(1).drafts[0].answers[0]))
   tab.reload()
   expect place(tab) == "Edition No. 1, Page 2 of 5"

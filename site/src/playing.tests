@@ -47,6 +47,11 @@ pub fn open_book(tab: BrowserTab, title: Str) {
   tab.click(css(".cover", showing: title))
 }
 
+pub fn start_over(tab: BrowserTab) {
+  tab.click("Start this book again")
+  tab.click("Start again")
+}
+
 pub const first_book: List<Text> = [
   "THE STONE LIGHT FALLS",
   "THE COLD LIGHT FALLS FAST",

@@ -1,7 +1,7 @@
 // Copying and removing private books.
 import test_tabs { BrowserTab, css, open_tab }
 import ./authoring {
-  await_book, bind, choose, open_bound, open_manuscript, open_written, private_books,
+  await_book, bind, choose, open_bound, open_manuscript, open_written, private_books, remove_book,
 }
 import ./playing { arrange, open_book, place, stars, win_with }
 import ./rules/hand { Plan }
@@ -12,13 +12,6 @@ import ./storing {
 }
 
 with test_tabs
-
-fn remove_book(tab: BrowserTab, row: Int) {
-  choose(tab, row, "Remove")
-  tab.press_in("Remove it", "enter")
-  expect tab.is_focused("Write a book")
-  tab.click("Close")
-}
 
 test "a changed copy is another book, the same one is listed once, and Remove takes just that" {
   set_time_limit(120s)

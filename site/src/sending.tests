@@ -1,9 +1,7 @@
 import test_tabs { BrowserTab, css, open_tab }
 import ./authoring { await_book, choose, open_bound, private_books }
 import ./playing { open_book, place, sentence, stars, win_with }
-import ./rules/samples {
-  awkward_title, bells, bells_ending_with, first_link, first_link_id, moonrise, plan,
-}
+import ./rules/samples { awkward_title, bells, faulty_bells, first_link, first_link_id, moonrise }
 import ./storing { places_key, shelf_key }
 
 with test_tabs
@@ -84,7 +82,7 @@ const whole = fragment_for(bells.fair_copy())
 const bad_links: List<Text> = [
   whole[..whole.size - 1],
   whole[..whole.size / 2],
-  fragment_for(bells_ending_with(plan("SLOW", "SLOW", "SILVER"))),
+  fragment_for(faulty_bells),
   fragment_for(Manuscript { ..bells, title: " " }),
 ]
 

@@ -1,6 +1,6 @@
 // When a page earns its star, and what comes back of a page in progress.
 import test_tabs { BrowserTab, css, open_tab, wait }
-import ./playing { arrange, dine_on, first_book, open_book, sentence, stars, win_with }
+import ./playing { arrange, dine_on, first_book, open_book, sentence, stars, start_over, win_with }
 
 with test_tabs
 
@@ -117,8 +117,7 @@ test "hints carry on after a reload, and starting the book again gives the star 
   tab.click("Hint")
   expect sentence(tab) == "THE STONE LIGHT FALLS"
   for text in first_book { win_with(tab, text) }
-  tab.click("Start this book again")
-  tab.click("Start again")
+  start_over(tab)
   expect sentence(tab) == "THE LIGHT STONE FALLS" and tab.texts(css(".hint")).join("") == ""
   expect star_for_first_page(tab) == "Star"
 }

@@ -1,11 +1,11 @@
 import ./hand_model { deal_pages, model_hands, with_later_words }
 import ./model { tiles }
-import ./samples { bells, bells_ending_with, dark_pages, long_pages, plan }
+import ./samples { bells, bells_ending_with, dark_pages, long_pages, plan, unwinnable_page }
 
 test "Bells binds, but not with a last page that's faulty for one of its hands" {
   expect bells.bind()?.title == "Bells"
   page = each(
-    plan("SLOW", "SLOW", "SILVER"),
+    unwinnable_page,
     plan("COLD", "SILVER", "CLEAR"),
     plan("CLEAR COLD", "SILVER", "COLD"),
     plan("COLD DARK OLD WILD", "SILVER", "COLD"),

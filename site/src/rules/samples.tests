@@ -25,6 +25,10 @@ pub fn bells_ending_with(page: Plan) -> Manuscript {
   Manuscript { ..bells, pages: bells_pages[..2] + [page] }
 }
 
+// After the first two pages of Bells, one of this page's hands has no winning arrangement.
+pub const unwinnable_page = plan("SLOW", "SLOW", "SILVER")
+pub const faulty_bells = bells_ending_with(unwinnable_page)
+
 // DARK is unmarked on the first page, but no answer spares it.
 pub const dark_pages: List<Plan> = [
   plan("THE LIGHT STONE FALLS DARK", "LIGHT", "STONE"),

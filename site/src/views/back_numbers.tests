@@ -1,5 +1,5 @@
 import test_tabs { BrowserTab, css, open_tab, wait }
-import ../playing { open_book, place, stars, win_with }
+import ../playing { open_book, place, stars, start_over, win_with }
 import ../rules/press { print_edition }
 import ../saved { Saved }
 import ../storing { Save, as_places, open_with, places_key, save_in }
@@ -53,8 +53,7 @@ test "a finished edition is kept, and can be opened, copied and started again" {
   expect place(tab) == "Edition No. 2, Page 2 of 5" and editions(tab) == listed
 
   open_back_number(tab, 1)
-  tab.click("Start this book again")
-  tab.click("Start again")
+  start_over(tab)
   expect editions(tab) == ["Edition No. 2: On page 2 of 5", "Edition No. 1: 5 pages"]
   win_with(tab, first_edition[0])
   expect editions(tab) == ["Edition No. 2: On page 2 of 5", "Edition No. 1: On page 2 of 5"]

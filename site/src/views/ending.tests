@@ -1,5 +1,5 @@
 import test_tabs { BrowserTab, css, open_tab }
-import ../playing { dine_on, first_book, sentence, win_with }
+import ../playing { dine_on, first_book, sentence, start_over, win_with }
 import ../rules/library { books }
 import ../storing { open_at }
 
@@ -36,8 +36,7 @@ test "a book is only started again if the player confirms it" {
   tab.click("Start this book again")
   tab.click("Cancel")
   expect tab.is_visible("The End")
-  tab.click("Start this book again")
-  tab.click("Start again")
+  start_over(tab)
   tab.reload()
   expect sentence(tab) == "THE LIGHT STONE FALLS"
 }

@@ -1,7 +1,7 @@
 import test_tabs { BrowserTab, css }
 import ../authoring { await_verdicts, open_written }
 import ../rules/manuscript { Manuscript }
-import ../rules/samples { bells, bells_ending_with, dark_pages, long_pages, plan }
+import ../rules/samples { bells, bells_ending_with, dark_pages, long_pages, plan, unwinnable_page }
 
 with test_tabs
 
@@ -27,7 +27,7 @@ test "each page of Bells shows its hands, with their numbers of answers and one 
 test "a faulty hand is shown with its reason, and a way to get there" {
   set_time_limit(120s)
   (page, hand, reason) = each(
-    (plan("SLOW", "SLOW", "SILVER"), "SLOW", "no winning arrangement"),
+    (unwinnable_page, "SLOW", "no winning arrangement"),
     (plan("COLD", "SILVER", "CLEAR"), "COLD", "nothing to lose"),
     (plan("CLEAR COLD", "SILVER", "COLD"), "CLEAR CLEAR COLD", "CLEAR twice"),
     (

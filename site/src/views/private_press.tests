@@ -1,8 +1,10 @@
 import test_tabs { BrowserTab, css, open_tab, wait }
-import ../authoring { await_book, await_verdicts, bind, open_bound, open_written, private_books }
-import ../playing { arrange, open_book, place, sentence, stars, win_with }
+import ../authoring {
+  await_book, await_verdicts, bind, open_bound, open_private_book, open_written, private_books,
+}
+import ../playing { arrange, open_book, place, sentence, stars, start_over, win_with }
 import ../rules/manuscript { Manuscript }
-import ../rules/samples { bells, bells_ending_with, dark_pages, long_pages, plan }
+import ../rules/samples { bells, dark_pages, faulty_bells, long_pages }
 import ../storing { as_shelf, put, stored_manuscript }
 
 with test_tabs
@@ -66,8 +68,7 @@ test "a page's goal and its hints follow the hand that the player brings" {
   win_with(tab, "THE COLD SILVER RINGS")
   expect stars(tab) == [true, true, false]
   expect private_books(tab) == ["Bells Finished, with 2 of 3 stars"]
-  tab.click("Start this book again")
-  tab.click("Start again")
+  start_over(tab)
   win_with(tab, "THE GLASS SILVER RINGS")
   win_with(tab, "THE RINGS CLEAR WARM SILVER")
   expect tab.count(css(".tile")) == 5 and tab.texts(css(".to-save dd")) == ["CLEAR", "SILVER"]
@@ -85,8 +86,7 @@ test "a private book keeps its place and its page in progress, through reloads a
     tab.reload()
   } else {
     open_book(tab, "The Garden Path")
-    tab.click("Books")
-    tab.press_in(css(".private-book"), "enter")
+    open_private_book(tab, "Bells")
   }
 
   await_book(tab)
@@ -113,8 +113,7 @@ test "the longest book binds, even if Bind is chosen before it has been judged" 
 test "a saved book that's been tampered with isn't opened" {
   set_time_limit(120s)
   tab = open_tab("/")
-  books = [bells_ending_with(plan("SLOW", "SLOW", "SILVER"))]
-  put(tab, as_shelf(books))
+  put(tab, as_shelf([faulty_bells]))
   tab.click("Books")
   tab.click(css(".private-book"))
   await_book(tab)

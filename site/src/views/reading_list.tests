@@ -1,4 +1,4 @@
-import test_tabs { css, open_tab, role, wait }
+import test_tabs { BrowserTab, css, open_tab, role, wait }
 import ../authoring { open_bound }
 import ../playing { arrange, win_with }
 import ../rules/manuscript { Manuscript }
@@ -43,17 +43,21 @@ test "a reading of seven long words can be read on a phone" {
   expect not tab.overflows_horizontally(css(".cell"))
 }
 
+fn expect_to_fit_every_width(tab: BrowserTab) {
+  for width in [320, 360, 390, 600, 670, 700, 790, 1000, 1100, 1280] {
+    tab.resize(width, 800)
+    wait(1s)
+    expect not tab.overflows_horizontally(css("html, .tile, .cell"))
+  }
+}
+
 // These are among the longest rows that the press deals.
 test "every word fits its tile and its place in a reading, at any width" {
   set_time_limit(120s)
   book = print_edition(each(3, 51, 203, 7165))
   tab = open_at(book, 4)
   arrange(tab, spell(book.drafts[4].answers[0]))
-  for width in [320, 360, 390, 600, 670, 700, 790, 1000, 1100, 1280] {
-    tab.resize(width, 800)
-    wait(1s)
-    expect not tab.overflows_horizontally(css("html, .tile, .cell"))
-  }
+  expect_to_fit_every_width(tab)
 }
 
 test "so does each of the dictionary's longest words, which a private book may put in one row" {
@@ -62,11 +66,7 @@ test "so does each of the dictionary's longest words, which a private book may p
   tab = open_bound(Manuscript { title: "Wide", pages: [plan(row, "DREAMS", "SECRET")] })
   arrange(tab, row)
   expect tab.count(css(".cell")) == 7
-  for width in [320, 360, 390, 600, 670, 700, 790, 1000, 1100, 1280] {
-    tab.resize(width, 800)
-    wait(1s)
-    expect not tab.overflows_horizontally(css("html, .tile, .cell"))
-  }
+  expect_to_fit_every_width(tab)
 }
 
 test "so does SHADOWS, in the longest rows of all and in a short one" {
@@ -82,9 +82,5 @@ test "so does SHADOWS, in the longest rows of all and in a short one" {
   tab = open_bound(Manuscript { title: "Wide", pages: [page] })
   arrange(tab, row)
   expect tab.texts(css("[role=tab]:first-child .cell b")).join(" ") == row
-  for width in [320, 360, 390, 600, 670, 700, 790, 1000, 1100, 1280] {
-    tab.resize(width, 800)
-    wait(1s)
-    expect not tab.overflows_horizontally(css("html, .tile, .cell"))
-  }
+  expect_to_fit_every_width(tab)
 }
