@@ -36,8 +36,19 @@ pub fn open_written(written: Manuscript) -> BrowserTab {
   tab
 }
 
+// The words that are marked "save" or "lose", on every page.
+pub fn marked(tab: BrowserTab, mark: Str) -> List<Text> {
+  tab.texts(css(".marks li:has(.to-{mark}[aria-pressed=true]) strong"))
+}
+
 pub fn await_verdicts(tab: BrowserTab) {
   expect becomes_true(60s, () => tab.count(css(".pending")) == 0)
+}
+
+// What's said of each hand, once they've all been judged.
+pub fn findings(tab: BrowserTab) -> List<Text> {
+  await_verdicts(tab)
+  tab.texts(css(".verdict span"))
 }
 
 // Whether a private book is on its way. A test's clock only moves in a wait, so the check goes on

@@ -1,17 +1,66 @@
-// A bound book is exactly the manuscript on which Bind was chosen. A worker's job takes 10 ms of a
-// test's clock, which only moves in a wait, so the worm is at work until then.
+// When Bind works, and what it binds. A worker's job takes 10 ms of a test's clock, which only
+// moves in a wait, so the worm is at work until then.
 import test_tabs { BrowserTab, css, open_tab, wait }
-import ./authoring { await_verdicts, bind, open_manuscript, open_written, private_books }
-import ./playing { notices, place }
+import ./authoring {
+  await_verdicts, bind, open_bound, open_manuscript, open_written, private_books,
+}
+import ./playing { notices, place, win_with }
 import ./rules/link { fragment_for }
 import ./rules/manuscript { Manuscript }
-import ./rules/samples { bells, faulty_bells, leaves, moonrise }
-import ./storing { as_manuscript, miss, stored_books }
+import ./rules/samples { bells, dark_pages, faulty_bells, leaves, long_pages, moonrise }
+import ./storing { as_manuscript, miss, stored_books, stored_manuscript }
 
 with test_tabs
 
 const changed_notice = "The book wasn't bound, since the manuscript changed. Choose Bind again."
 const closed_notice = "The book wasn't bound, since the manuscript was closed first."
+
+test "binding opens the book and shelves it, and leaves the manuscript as it is" {
+  set_time_limit(120s)
+  written = Manuscript { ..bells, title: " Bells " }
+  tab = open_bound(written)
+  expect place(tab) == "Bells, Page 1 of 3" and tab.is_focused(css(".folio"))
+  expect private_books(tab) == ["Bells 3 pages"] and stored_manuscript(tab) == written
+}
+
+test "Bind works just when the limits are kept and no hand is faulty" {
+  set_time_limit(120s)
+  tab = open_written(Manuscript { title: "   ", pages: dark_pages })
+  for (field, text, readiness) in [
+    ("Note on page 2", "", "The book needs a title."),
+    ("Title", "a".repeat(41)[..], "The title is too long."),
+    ("Title", "a".repeat(40)[..], "Every hand can be won."),
+    ("Note on page 2", "b".repeat(201)[..], "The note on page 2 is too long."),
+    ("Note on page 2", "b".repeat(200)[..], "Every hand can be won."),
+  ] {
+    tab.type(field, "")
+    tab.paste(field, text)
+    await_verdicts(tab)
+    expect tab.texts(css(".readiness")) == [readiness]
+    expect tab.is_enabled("Bind") == (readiness == "Every hand can be won.")
+  }
+
+  tab.click("Lose DARK on page 2")
+  await_verdicts(tab)
+  expect tab.is_visible("Page 2 has a faulty hand.") and tab.is_disabled("Bind")
+  tab.click("Lose DARK on page 2")
+  bind(tab)
+  tab.resize(320, 640)
+  wait(1s)
+  expect tab.texts(css(".note")) == [] and not tab.overflows_horizontally(css("html"))
+  win_with(tab, "THE DARK STONE LIGHT FALLS")
+  wait(1s)
+  expect tab.texts(css(".note")) == ["b".repeat(200)]
+    and not tab.overflows_horizontally(css("html"))
+  tab.click("Books")
+  expect not tab.overflows_horizontally(css(".shelf"))
+}
+
+test "the longest book binds, even if Bind is chosen before it has been judged" {
+  set_time_limit(120s)
+  tab = open_bound(Manuscript { title: "Long", pages: long_pages })
+  expect place(tab) == "Long, Page 1 of 8"
+}
 
 fn bind_early(tab: BrowserTab) {
   expect tab.is_visible("The worm is still at work…")

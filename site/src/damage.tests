@@ -1,7 +1,7 @@
 // A save that can't be read gets a notice, so that it doesn't pass for a first visit.
 import test_tabs { BrowserTab, open_tab }
 import ./authoring { bind, open_bound, open_manuscript, private_books }
-import ./playing { notices, open_book, place, win_with }
+import ./playing { notices, open_book, place, sentence, win_with }
 import ./rules/library { books }
 import ./rules/samples { moonrise }
 import ./storing {
@@ -123,4 +123,16 @@ test "nothing saved gets no notice, and nor does the first version's save" {
   tab.store(:local, places_key, `{"open_book":"light","bookmarks":{"light":[` + line + `]}}`)
   tab.reload()
   expect notices(tab) == [] and place(tab) == "Keep the Light, Page 2 of 4"
+}
+
+test "a save that can't be read starts the first book" {
+  tab = open_tab("/")
+  for text in [
+    `nonsense`,
+    `{"open_book":"gone","bookmarks":{"light":[{"sentence":"ZEBRA","has_star":true}]}}`,
+  ] {
+    tab.store(:local, places_key, text)
+    tab.reload()
+    expect tab.is_visible("Page 1 of 4") and sentence(tab) == "THE LIGHT STONE FALLS"
+  }
 }

@@ -23,26 +23,6 @@ test "a win counts even if the dinner is interrupted, and a loss never does" {
   expect tab.is_visible("Page 2 of 4")
 }
 
-test "two tabs share one bookmark" {
-  first = open_tab("/")
-  second = open_tab("/")
-  dine_on(first, "THE STONE LIGHT FALLS")
-  win_with(second, "THE COLD LIGHT FALLS FAST")
-  expect first.is_visible("Page 3 of 4") and first.is_visible("Let the worm dine")
-}
-
-test "a save that can't be read starts the first book" {
-  tab = open_tab("/")
-  for text in [
-    `nonsense`,
-    `{"open_book":"gone","bookmarks":{"light":[{"sentence":"ZEBRA","has_star":true}]}}`,
-  ] {
-    tab.store(:local, places_key, text)
-    tab.reload()
-    expect tab.is_visible("Page 1 of 4") and sentence(tab) == "THE LIGHT STONE FALLS"
-  }
-}
-
 test "the press's edition can be finished, and then it prints the next" {
   set_time_limit(120s)
   tab = open_tab("/")

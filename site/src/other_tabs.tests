@@ -13,6 +13,14 @@ import ./storing { as_places, miss, open_at, open_with, save_in, stored_places }
 
 with test_tabs
 
+test "two tabs share one bookmark" {
+  first = open_tab("/")
+  second = open_tab("/")
+  dine_on(first, "THE STONE LIGHT FALLS")
+  win_with(second, "THE COLD LIGHT FALLS FAST")
+  expect first.is_visible("Page 3 of 4") and first.is_visible("Let the worm dine")
+}
+
 test "winning an old page doesn't undo the pages that another tab has won" {
   tab = open_at(books[0], 0)
   arrange(tab, "THE STONE LIGHT FALLS")

@@ -1,5 +1,8 @@
 import test_tabs { css, open_tab, role, wait }
+import ../authoring { bind, findings, open_written }
 import ../playing { arrange, dine_on, first_book, sentence, speech, win_with }
+import ../rules/manuscript { Manuscript }
+import ../rules/samples { plain_page }
 
 with test_tabs
 
@@ -178,4 +181,21 @@ test "a tile that's been tapped says how to put it down" {
   expect tab.texts(css(".hint")) == ["Choose a place for LIGHT, or choose it again to put it down."]
   tab.click("Move LIGHT")
   expect sentence(tab) == "THE LIGHT STONE FALLS" and tab.is_enabled("Let the worm dine")
+}
+
+test "a word that the press doesn't deal is eaten only if it's an adjective in every reading" {
+  set_time_limit(120s)
+  tab = open_written(Manuscript { title: "Plain", pages: [plain_page] })
+  expect findings(tab) == ["2 answers, such as SHADOWS SMOOTH THE AMBER PLAIN"]
+  bind(tab)
+  dine_on(tab, "THE PLAIN SHADOWS SMOOTH AMBER")
+  expect tab.texts(role(:tab)) == [
+    "THE det PLAIN adj SHADOWS noun SMOOTH verb AMBER noun",
+    "THE det PLAIN noun SHADOWS verb SMOOTH adj AMBER noun",
+  ]
+  expect tab.texts(css(".remains del")) == []
+  tab.click("Put the words back")
+  dine_on(tab, "THE SMOOTH PLAIN SHADOWS AMBER")
+  expect tab.texts(role(:tab)) == ["THE det SMOOTH adj PLAIN noun SHADOWS verb AMBER noun"]
+  expect tab.texts(css(".remains del")) == ["SMOOTH"]
 }

@@ -1,7 +1,10 @@
 import test_tabs { BrowserTab, css }
-import ../authoring { await_verdicts, open_written }
+import ../authoring { await_verdicts, bind, findings, open_written, write_page }
+import ../playing { place }
 import ../rules/manuscript { Manuscript }
-import ../rules/samples { bells, bells_ending_with, dark_pages, long_pages, plan, unwinnable_page }
+import ../rules/samples {
+  bells, bells_ending_with, dark_pages, long_pages, plan, unwinnable_page, wide_page,
+}
 
 with test_tabs
 
@@ -78,5 +81,27 @@ test "the longest book is judged, and fits a phone" {
   tab.type("Note on page 1", "Typed meanwhile.")
   expect on_page(tab, 1, "span")[0].starts_with("1,556 answers")
   expect tab.texts(css(".verdict h4")) == ["1 hand"] + List.filled(7, Text("14 hands"))
+  expect not tab.overflows_horizontally(css("html, .study, .hands, .marks"))
+}
+
+test "a page with MOON doesn't bind until it has a determiner, and HER will do" {
+  set_time_limit(120s)
+  tab = open_written(Manuscript {
+    title: "Hers",
+    pages: [plan("MOON AMBER SINGS", "MOON", "AMBER")],
+  })
+
+  expect findings(tab) == ["This hand has no winning arrangement."] and tab.is_disabled("Bind")
+  write_page(tab, 1, plan("HER", "", ""))
+  expect findings(tab) == ["1 answer: HER AMBER MOON SINGS"]
+  bind(tab)
+  expect place(tab) == "Hers, Page 1 of 1"
+}
+
+test "the widest page is judged, and fits a phone" {
+  set_time_limit(120s)
+  tab = open_written(Manuscript { title: "Wide", pages: [wide_page] })
+  tab.resize(360, 800)
+  expect findings(tab)[0].starts_with("192 answers")
   expect not tab.overflows_horizontally(css("html, .study, .hands, .marks"))
 }

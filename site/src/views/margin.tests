@@ -1,8 +1,13 @@
-import test_tabs { css, open_tab, wait }
+import test_tabs { BrowserTab, css, open_tab, wait }
+import ../authoring { await_book, bind, open_written }
 import ../playing { open_book, win_with }
+import ../rules/hand { Plan }
 import ../rules/library { books }
+import ../rules/link { fragment_for }
+import ../rules/manuscript { Manuscript }
 import ../rules/press { print_edition }
-import ../storing { open_at }
+import ../rules/samples { moonrise }
+import ../storing { open_at, stored_books }
 
 with test_tabs
 
@@ -41,4 +46,59 @@ test "on a phone of 360 by 800, the buttons of a book's first page are on the sc
     box = tab.bounding_box(button)
     expect box.height >= 44.0 and box.y + box.height <= 800.0
   }
+}
+
+fn open_with_note(note: Str, browser: Str) -> BrowserTab {
+  book = Manuscript { ..moonrise, pages: [Plan { ..moonrise.pages[0], note }] }
+  tab = open_tab("/#{fragment_for(book)}", browser: browser)
+  await_book(tab)
+  tab
+}
+
+fn note_height(tab: BrowserTab, width: Int) -> F64 {
+  tab.resize(width, 800)
+  wait(100ms)
+  tab.bounding_box(css(".note")).height
+}
+
+// A note is measured against one of a single letter, on a desktop and on a phone.
+fn expect_note_to_show(tab: BrowserTab, lines: Int) {
+  ruler = open_with_note("a", "ruler")
+  for width in [1280, 360] {
+    expect (note_height(tab, width) / note_height(ruler, width)).round() == F64(lines)
+    expect not tab.overflows_horizontally(css("html"))
+  }
+}
+
+test "a note in verse keeps its lines, in the book and through its link" {
+  set_time_limit(120s)
+  verse = "Save the moon,\nand lose the amber.\n\nGood luck!"
+  author = open_written(moonrise)
+  author.paste("Note on page 1", verse)
+  bind(author)
+  book = stored_books(author)[0]
+  expect book.pages[0].note == verse
+  reader = open_tab("/#{fragment_for(book)}", browser: "reader")
+  await_book(reader)
+  for tab in [author, reader] {
+    expect tab.texts(css(".note")) == ["Save the moon, and lose the amber. Good luck!"]
+    expect_note_to_show(tab, 4)
+  }
+}
+
+// None of these lines is long enough to wrap, but for its spaces.
+const notes: List<Text> = [
+  "One line",
+  "\nAfter a blank line",
+  "Two\n\n\nblank lines",
+  "Typed in\r\nWindows",
+  "A line\n    and one that's indented\n \nand a last",
+  "Spaces" + " ".repeat(180) + "\nfollow",
+  "a\n".repeat(99) + "a",
+]
+
+test "a note has as many lines as were written, and fits the screen" {
+  set_time_limit(120s)
+  note = each(notes)
+  expect_note_to_show(open_with_note(note, "reader"), note.lines().size)
 }

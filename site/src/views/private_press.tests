@@ -1,54 +1,12 @@
-import test_tabs { BrowserTab, css, open_tab, wait }
+import test_tabs { BrowserTab, css, open_tab }
 import ../authoring {
-  await_book, await_verdicts, bind, open_bound, open_private_book, open_written, private_books,
+  await_book, bind, findings, open_bound, open_private_book, private_books, write,
 }
-import ../playing { arrange, open_book, place, sentence, stars, start_over, win_with }
+import ../playing { arrange, open_book, place, sentence, speech, stars, start_over, win_with }
 import ../rules/manuscript { Manuscript }
-import ../rules/samples { bells, dark_pages, faulty_bells, long_pages }
-import ../storing { as_shelf, put, stored_manuscript }
+import ../rules/samples { bells, moonrise }
 
 with test_tabs
-
-test "binding opens the book and shelves it, and leaves the manuscript as it is" {
-  set_time_limit(120s)
-  written = Manuscript { ..bells, title: " Bells " }
-  tab = open_bound(written)
-  expect place(tab) == "Bells, Page 1 of 3" and tab.is_focused(css(".folio"))
-  expect private_books(tab) == ["Bells 3 pages"] and stored_manuscript(tab) == written
-}
-
-test "Bind works just when the limits are kept and no hand is faulty" {
-  set_time_limit(120s)
-  tab = open_written(Manuscript { title: "   ", pages: dark_pages })
-  for (field, text, readiness) in [
-    ("Note on page 2", "", "The book needs a title."),
-    ("Title", "a".repeat(41)[..], "The title is too long."),
-    ("Title", "a".repeat(40)[..], "Every hand can be won."),
-    ("Note on page 2", "b".repeat(201)[..], "The note on page 2 is too long."),
-    ("Note on page 2", "b".repeat(200)[..], "Every hand can be won."),
-  ] {
-    tab.type(field, "")
-    tab.paste(field, text)
-    await_verdicts(tab)
-    expect tab.texts(css(".readiness")) == [readiness]
-    expect tab.is_enabled("Bind") == (readiness == "Every hand can be won.")
-  }
-
-  tab.click("Lose DARK on page 2")
-  await_verdicts(tab)
-  expect tab.is_visible("Page 2 has a faulty hand.") and tab.is_disabled("Bind")
-  tab.click("Lose DARK on page 2")
-  bind(tab)
-  tab.resize(320, 640)
-  wait(1s)
-  expect tab.texts(css(".note")) == [] and not tab.overflows_horizontally(css("html"))
-  win_with(tab, "THE DARK STONE LIGHT FALLS")
-  wait(1s)
-  expect tab.texts(css(".note")) == ["b".repeat(200)]
-    and not tab.overflows_horizontally(css("html"))
-  tab.click("Books")
-  expect not tab.overflows_horizontally(css(".shelf"))
-}
 
 fn follow_hints(tab: BrowserTab) -> Text {
   for _ in 0..8 { tab.click("Hint") }
@@ -104,19 +62,22 @@ test "a book of one page leads on to the newest edition, and prints no other" {
   expect place(tab) == "Edition No. 1, Page 1 of 5"
 }
 
-test "the longest book binds, even if Bind is chosen before it has been judged" {
-  set_time_limit(120s)
-  tab = open_bound(Manuscript { title: "Long", pages: long_pages })
-  expect place(tab) == "Long, Page 1 of 8"
-}
-
-test "a saved book that's been tampered with isn't opened" {
+test "Moonrise is written, bound and finished, with a reload on the way" {
   set_time_limit(120s)
   tab = open_tab("/")
-  put(tab, as_shelf([faulty_bells]))
-  tab.click("Books")
-  tab.click(css(".private-book"))
+  write(tab, moonrise)
+  expect findings(tab)
+    == ["1 answer: THE AMBER MOON SINGS", "4 answers, such as THE MOON SINGS UNDER COLD STARS"]
+  bind(tab)
+  win_with(tab, "THE AMBER MOON SINGS")
+  arrange(tab, "THE MOON SINGS COLD STARS UNDER")
+  expect speech(tab) == "That's no sentence. It stops while I'm still waiting for a noun."
+  tab.reload()
   await_book(tab)
-  expect tab.has_text(css(".toast"), "can't be opened")
-    and place(tab) == "Keep the Light, Page 1 of 4"
+  expect place(tab) == "Moonrise, Page 2 of 2"
+  expect sentence(tab) == "THE MOON SINGS COLD STARS UNDER"
+  expect tab.texts(css(".tile .jobs span"))
+    == ["det", "noun", "verb", "adj", "noun", "noun", "prep"]
+  win_with(tab, "THE MOON SINGS UNDER COLD STARS")
+  expect tab.texts(css(".tally")) == ["The worm ate 2 adjectives, and you earned 2 of 2 stars."]
 }

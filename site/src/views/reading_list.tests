@@ -84,3 +84,23 @@ test "so does SHADOWS, in the longest rows of all and in a short one" {
   expect tab.texts(css("[role=tab]:first-child .cell b")).join(" ") == row
   expect_to_fit_every_width(tab)
 }
+
+test "each word of the widest page is whole within its tile and its reading on a phone" {
+  set_time_limit(120s)
+  tab = open_bound(Manuscript { title: "Wide", pages: [wide_page] })
+  tab.resize(360, 800)
+  arrange(tab, "AMBER HOLLOW SECRET SILVER GUARDS SMOOTH SHADOWS")
+  wait(1s)
+  expect not tab.overflows_horizontally(css("html, .tile, .cell"))
+  for (outer, inner) in [(css(".tile"), css(".tile .word")), (css(".cell"), css(".cell b"))] {
+    words = tab.bounding_boxes(inner)
+    expect words.size >= 7
+    for at, box in tab.bounding_boxes(outer) {
+      word = words[at]
+      expect box.x < word.x and word.x + word.width < box.x + box.width
+
+      // A word that was broken over two lines would be taller than this.
+      expect word.height < 16.0
+    }
+  }
+}

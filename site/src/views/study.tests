@@ -1,14 +1,10 @@
-import test_tabs { BrowserTab, css, open_tab, role }
-import ../authoring { open_manuscript, open_written, write, write_page }
+import test_tabs { css, open_tab }
+import ../authoring { marked, open_manuscript, open_written, write, write_page }
 import ../rules/manuscript { Manuscript }
-import ../rules/samples { bells, long_pages, plan }
+import ../rules/samples { bells, long_pages }
 import ../storing { stored_manuscript }
 
 with test_tabs
-
-fn marked(tab: BrowserTab, mark: Str) -> List<Text> {
-  tab.texts(css(".marks li:has(.to-{mark}[aria-pressed=true]) strong"))
-}
 
 test "a manuscript that's written by keyboard is all there after a reload" {
   set_time_limit(120s)
@@ -23,44 +19,6 @@ test "a manuscript that's written by keyboard is all there after a reload" {
     == "THE SILVER GLASS RINGS CLEAR WARM COLD"
   expect marked(tab, "save") == ["SILVER", "SILVER", "SILVER", "CLEAR"]
   expect marked(tab, "lose") == ["GLASS", "WARM", "COLD"]
-}
-
-test "the dictionary is offered with its jobs" {
-  set_time_limit(120s)
-  tab = open_written(Manuscript {})
-  tab.type("New words on page 1", "Gl")
-  expect tab.texts(role(:option)) == ["GLASS adjective noun (singular)"]
-  tab.click(role(:option))
-  expect tab.texts(css(".marks .word span")) == ["adj", "noun"]
-}
-
-test "no word that's offered runs into its jobs on a phone" {
-  set_time_limit(120s)
-  tab = open_written(Manuscript {})
-  tab.resize(320, 800)
-  tab.press_in("New words on page 1", "down")
-  expect tab.texts(css(".entry strong")).has("SHADOWS")
-  expect not tab.overflows_horizontally(css(".entry, .entry strong"))
-}
-
-test "a word has one mark at most, which can be taken off again" {
-  set_time_limit(120s)
-  tab = open_written(Manuscript { pages: bells.pages[..1] })
-  tab.click("Lose SILVER on page 1")
-  expect marked(tab, "save") == [] and marked(tab, "lose") == ["SILVER", "GLASS"]
-  tab.click("Lose GLASS on page 1")
-  expect marked(tab, "lose") == ["SILVER"]
-}
-
-test "a word that's taken off its page loses its mark there, and later marks stay in sight" {
-  set_time_limit(120s)
-  tab = open_written(bells)
-  tab.click("Remove: CLEAR")
-  tab.click("Remove: WARM")
-  expect stored_manuscript(tab).pages[1..] == [plan("", "SILVER", ""), bells.pages[2]]
-  expect tab.texts(css(".marks li:has(em) strong")) == ["CLEAR"]
-  tab.click("Save CLEAR on page 3")
-  expect tab.count(css(".marks em")) == 0
 }
 
 test "pages can be removed down to the last, and added up to the eighth" {

@@ -1,9 +1,9 @@
 // One click, double click or tap removes one page of the manuscript at most.
 import test_tabs { BrowserTab, css, wait }
-import ./authoring { await_verdicts, open_manuscript, open_written }
-import ./rules/manuscript { Manuscript }
-import ./rules/samples { bells, bells_pages, numbered, plan }
-import ./storing { shelf_key, stored_manuscript }
+import ../authoring { await_verdicts, open_manuscript, open_written }
+import ../rules/manuscript { Manuscript }
+import ../rules/samples { bells, bells_pages, numbered, plan }
+import ../storing { shelf_key, stored_manuscript }
 
 with test_tabs
 

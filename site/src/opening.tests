@@ -1,4 +1,4 @@
-// A new book is never lost in silence while it's being checked.
+// Opening a private book, and what may happen while it's being checked.
 import test_tabs { BrowserTab, becomes_true, css, open_blank_tab, open_tab, wait }
 import ./authoring {
   await_book, is_checking, open_manuscript, open_private_book, open_written, private_books,
@@ -9,7 +9,7 @@ import ./rules/link { fragment_for }
 import ./rules/manuscript { Manuscript }
 import ./rules/samples { bells, faulty_bells, leaves, moonrise }
 import ./saved { Saved }
-import ./storing { Save, as_manuscript, as_places, as_shelf, open_with, stored_books }
+import ./storing { Save, as_manuscript, as_places, as_shelf, open_with, put, stored_books }
 
 with test_tabs
 
@@ -152,4 +152,15 @@ test "a link outlasts a reload in a browser that can't save, until its book is o
   tab.visit("/#{fragment_for(moonrise)}")
   tab.reload()
   expect open_title(tab) == "Moonrise" and tab.address() == "/"
+}
+
+test "a saved book that's been tampered with isn't opened" {
+  set_time_limit(120s)
+  tab = open_tab("/")
+  put(tab, as_shelf([faulty_bells]))
+  tab.click("Books")
+  tab.click(css(".private-book"))
+  await_book(tab)
+  expect tab.has_text(css(".toast"), "can't be opened")
+    and place(tab) == "Keep the Light, Page 1 of 4"
 }
