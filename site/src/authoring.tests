@@ -1,6 +1,7 @@
 // Steps that the page tests of private books share.
-import test_tabs { BrowserTab, becomes_true, css }
+import test_tabs { BrowserTab, becomes_true, css, open_tab }
 import ./rules/hand { Plan }
+import ./rules/link { fragment_for }
 import ./rules/manuscript { Manuscript }
 import ./storing { Save, as_manuscript, open_with }
 
@@ -68,6 +69,13 @@ pub fn bind(tab: BrowserTab) {
 pub fn open_bound(written: Manuscript) -> BrowserTab {
   tab = open_written(written)
   bind(tab)
+  tab
+}
+
+// A tab that has followed a link to this book, and has it open.
+pub fn open_linked(written: Manuscript, browser: Str = "tab") -> BrowserTab {
+  tab = open_tab("/#{fragment_for(written)}", browser: browser)
+  await_book(tab)
   tab
 }
 

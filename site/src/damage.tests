@@ -1,8 +1,11 @@
 // A save that can't be read gets a notice, so that it doesn't pass for a first visit.
-import test_tabs { BrowserTab, open_tab }
-import ./authoring { bind, open_bound, open_manuscript, private_books }
-import ./playing { notices, open_book, place, sentence, win_with }
+import test_tabs { BrowserTab, open_tab, wait }
+import ./authoring {
+  await_book, bind, open_bound, open_linked, open_manuscript, open_written, private_books,
+}
+import ./playing { notices, open_book, place, sentence, stars, win_with }
 import ./rules/library { books }
+import ./rules/link { fragment_for }
 import ./rules/samples { moonrise }
 import ./storing {
   Save, as_manuscript, as_places, as_shelf, manuscript_key, miss, open_with, places_key, put,
@@ -135,4 +138,37 @@ test "a save that can't be read starts the first book" {
     tab.reload()
     expect tab.is_visible("Page 1 of 4") and sentence(tab) == "THE LIGHT STONE FALLS"
   }
+}
+
+test "a damaged shelf is named at each visit, and a link brings back its book's place" {
+  set_time_limit(120s)
+  tab = open_linked(moonrise)
+  win_with(tab, "THE AMBER MOON SINGS")
+  cut_and_reload(tab, shelf_key)
+  expect notices(tab) == [shelf_notice] and place(tab) == "Keep the Light, Page 1 of 4"
+  tab.reload()
+  expect notices(tab) == [shelf_notice] and place(tab) == "Keep the Light, Page 1 of 4"
+  tab.visit("/#{fragment_for(moonrise)}")
+  await_book(tab)
+  tab.reload()
+  await_book(tab)
+  expect place(tab) == "Moonrise, Page 2 of 2" and stars(tab) == [true] and notices(tab) == []
+}
+
+test "the notices that a visit begins with are listed newest first, and stay for 12 seconds" {
+  set_time_limit(120s)
+  tab = open_written(moonrise)
+  tab.press_in("Bind", "enter")
+  for (save, _) in saves { miss(tab, Save { ..save, text: "" }) }
+  tab.visit("/?again#book=e")
+  wait(11s)
+  expect notices(tab) == [
+    "The book wasn't bound, since the manuscript was closed first.",
+    "That link is cut short or damaged, so there's no book in it. Ask for it again.",
+    manuscript_notice,
+    shelf_notice,
+    places_notice,
+  ]
+  wait(2s)
+  expect notices(tab) == []
 }

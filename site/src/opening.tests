@@ -1,10 +1,10 @@
 // Opening a private book, and what may happen while it's being checked.
 import test_tabs { BrowserTab, becomes_true, css, open_blank_tab, open_tab, wait }
 import ./authoring {
-  await_book, is_checking, open_manuscript, open_private_book, open_written, private_books,
-  remove_book,
+  await_book, is_checking, open_linked, open_manuscript, open_private_book, open_written,
+  private_books, remove_book,
 }
-import ./playing { notices, open_book, place }
+import ./playing { notices, open_book, place, win_with }
 import ./rules/link { fragment_for }
 import ./rules/manuscript { Manuscript }
 import ./rules/samples { bells, faulty_bells, leaves, moonrise }
@@ -163,4 +163,48 @@ test "a saved book that's been tampered with isn't opened" {
   await_book(tab)
   expect tab.has_text(css(".toast"), "can't be opened")
     and place(tab) == "Keep the Light, Page 1 of 4"
+}
+
+// This page is open and these private books are listed, with no notice, now and after a reload.
+fn expect_settled_on(tab: BrowserTab, page: Str, listed: [Text]) {
+  for is_reloaded in [false, true] {
+    if is_reloaded { tab.reload() }
+    await_book(tab)
+    wait(200ms)
+    expect place(tab) == page and notices(tab) == [] and private_books(tab) == listed
+  }
+}
+
+test "a book that's removed while it's being checked doesn't open" {
+  set_time_limit(5m)
+  tab = open_with([as_shelf([leaves.fair_copy()])])
+  open_book(tab, "The Garden Path")
+  open_private_book(tab, "Leaves")
+  expect is_checking(tab)
+  remove_book(tab, 1)
+  expect is_checking(tab)
+  expect_settled_on(tab, "The Garden Path, Page 1 of 4", [])
+}
+
+// Moonrise is on its second page, and is being checked after a reload.
+fn resume_moonrise() -> BrowserTab {
+  tab = open_linked(moonrise)
+  win_with(tab, "THE AMBER MOON SINGS")
+  tab.reload()
+  expect is_checking(tab)
+  tab
+}
+
+test "choosing another book gives up on the last visit's, which keeps its place" {
+  set_time_limit(120s)
+  tab = resume_moonrise()
+  open_book(tab, "The Garden Path")
+  expect_settled_on(tab, "The Garden Path, Page 1 of 4", ["Moonrise On page 2 of 2"])
+}
+
+test "removing the last visit's book while it's being checked opens Keep the Light" {
+  set_time_limit(120s)
+  tab = resume_moonrise()
+  remove_book(tab, 1)
+  expect_settled_on(tab, "Keep the Light, Page 1 of 4", [])
 }

@@ -33,6 +33,13 @@ test "the worm says that MOON needs a determiner, even after a word that might h
     == "After STARS I expected a verb, an adverb or a preposition, and not MOON."
 }
 
+test "only a word that can be nothing but a noun changes how the worm read the words before it" {
+  expect remark("GOLD MOON SAILS THE") == "As a noun, MOON needs a determiner such as THE."
+  expect remark("GOLD MAN SAILS THE") == "As a verb, MAN doesn't agree with GOLD."
+  expect remark("GOLD SHIPS SINGS")
+    == "After GOLD SHIPS I expected a determiner, an adjective or a noun, and not SINGS."
+}
+
 test "the worm says why it eats or spares each word" {
   words = tiles("THE COLD GIANT WAVES CALM SHIPS")
   expect on_tasting(words, 1) == "COLD is an adjective in every reading. Delicious!"

@@ -54,6 +54,19 @@ test "a faulty hand is shown with its reason, and a way to get there" {
   }
 }
 
+test "each faulty hand has its reason, and only the first shows a way there" {
+  set_time_limit(120s)
+  tab = open_written(Manuscript { pages: bells.pages[..2] + [plan("COLD", "SILVER", "")] })
+  expect on_page(tab, 3, "h4") == ["2 hands"]
+  expect on_page(tab, 3, ".reason") == List.filled(2, Text("This hand has nothing to lose."))
+  expect on_page(tab, 3, ".fault strong") == ["THE SILVER RINGS CLEAR COLD"]
+  expect on_page(tab, 3, ".route li") == ["THE GLASS SILVER RINGS", "THE RINGS CLEAR WARM SILVER"]
+  tab.click("Lose COLD on page 3")
+  tab.type("Title", "Bells")
+  await_verdicts(tab)
+  expect tab.texts(css(".readiness")) == ["Every hand can be won."]
+}
+
 test "the pages after a faulty one aren't judged until it's mended" {
   set_time_limit(120s)
   tab = open_written(bells)

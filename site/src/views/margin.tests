@@ -1,9 +1,8 @@
 import test_tabs { BrowserTab, css, open_tab, wait }
-import ../authoring { await_book, bind, open_written }
+import ../authoring { bind, open_linked, open_written }
 import ../playing { open_book, win_with }
 import ../rules/hand { Plan }
 import ../rules/library { books }
-import ../rules/link { fragment_for }
 import ../rules/manuscript { Manuscript }
 import ../rules/press { print_edition }
 import ../rules/samples { moonrise }
@@ -49,10 +48,10 @@ test "on a phone of 360 by 800, the buttons of a book's first page are on the sc
 }
 
 fn open_with_note(note: Str, browser: Str) -> BrowserTab {
-  book = Manuscript { ..moonrise, pages: [Plan { ..moonrise.pages[0], note }] }
-  tab = open_tab("/#{fragment_for(book)}", browser: browser)
-  await_book(tab)
-  tab
+  open_linked(
+    Manuscript { ..moonrise, pages: [Plan { ..moonrise.pages[0], note }] },
+    browser: browser,
+  )
 }
 
 fn note_height(tab: BrowserTab, width: Int) -> F64 {
@@ -78,8 +77,7 @@ test "a note in verse keeps its lines, in the book and through its link" {
   bind(author)
   book = stored_books(author)[0]
   expect book.pages[0].note == verse
-  reader = open_tab("/#{fragment_for(book)}", browser: "reader")
-  await_book(reader)
+  reader = open_linked(book, browser: "reader")
   for tab in [author, reader] {
     expect tab.texts(css(".note")) == ["Save the moon, and lose the amber. Good luck!"]
     expect_note_to_show(tab, 4)

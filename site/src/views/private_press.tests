@@ -4,7 +4,7 @@ import ../authoring {
 }
 import ../playing { arrange, open_book, place, sentence, speech, stars, start_over, win_with }
 import ../rules/manuscript { Manuscript }
-import ../rules/samples { bells, moonrise }
+import ../rules/samples { bells, moonrise, plan }
 
 with test_tabs
 
@@ -80,4 +80,29 @@ test "Moonrise is written, bound and finished, with a reload on the way" {
     == ["det", "noun", "verb", "adj", "noun", "noun", "prep"]
   win_with(tab, "THE MOON SINGS UNDER COLD STARS")
   expect tab.texts(css(".tally")) == ["The worm ate 2 adjectives, and you earned 2 of 2 stars."]
+}
+
+test "in a private book, the worm takes MAN for a verb where it takes MOON for a noun" {
+  set_time_limit(120s)
+  (word, complaint) = each(
+    ("MAN", "As a verb, MAN doesn't agree with GOLD."),
+    ("MOON", "As a noun, MOON needs a determiner such as THE."),
+  )
+  tab = open_bound(Manuscript {
+    title: "Gold",
+    pages: [plan("THE GOLD {word} SAILS", word, "GOLD")],
+  })
+
+  arrange(tab, "GOLD {word} SAILS THE")
+  expect speech(tab) == "That's no sentence. {complaint}"
+}
+
+test "a page that's written in a winning order doesn't begin solved, and its hint counts readings" {
+  set_time_limit(120s)
+  page = plan("THE COLD LIGHT FALLS FAST", "LIGHT FAST", "COLD")
+  tab = open_bound(Manuscript { title: "Cold", pages: [page] })
+  expect sentence(tab) == "FAST THE COLD LIGHT FALLS"
+  tab.click("Hint")
+  nudge = "Look for a sentence with 2 readings. In one of them, FAST is the verb."
+  expect tab.texts(css(".hint")) == ["{nudge} (Another hint will move a word.)"]
 }

@@ -1,7 +1,7 @@
 import test_tabs { css, open_tab }
 import ../authoring { marked, open_manuscript, open_written, write, write_page }
 import ../rules/manuscript { Manuscript }
-import ../rules/samples { bells, long_pages }
+import ../rules/samples { bells, long_pages, moonrise }
 import ../storing { stored_manuscript }
 
 with test_tabs
@@ -19,6 +19,16 @@ test "a manuscript that's written by keyboard is all there after a reload" {
     == "THE SILVER GLASS RINGS CLEAR WARM COLD"
   expect marked(tab, "save") == ["SILVER", "SILVER", "SILVER", "CLEAR"]
   expect marked(tab, "lose") == ["GLASS", "WARM", "COLD"]
+}
+
+test "a flag counts as two of a title's characters" {
+  set_time_limit(120s)
+  tab = open_written(moonrise)
+  tab.type("Title", "{"a".repeat(39)}🇫🇷")
+  expect tab.texts(css("#title-length")) == ["41 of 40 characters, which is 1 too many"]
+  expect tab.is_visible("The title is too long.") and tab.is_disabled("Bind")
+  tab.type("Title", "{"a".repeat(38)}🇫🇷")
+  expect tab.texts(css("#title-length")) == ["40 of 40 characters"] and tab.is_enabled("Bind")
 }
 
 test "pages can be removed down to the last, and added up to the eighth" {
