@@ -40,7 +40,7 @@ pub live edition = print_edition(@edition_number)
 
 pub var progress = @slot.value.progress_in(last_opened())
 
-// The private book that this visit begins in, until it's bound. `progress` only stands in for it.
+// The private book that this visit begins in, until it's checked. `progress` only stands in for it.
 var unresumed: Manuscript? = @private_books.get(@slot.value.open_book)
 
 // The linked book that's being checked. The tab keeps it, so that a reload goes on to open it.
@@ -49,7 +49,7 @@ live linked =
 
 pub live is_link_unsaved = @linked.value is not none and @linked.has_failed
 
-pub live is_opening = @unresumed is not none or bind_and_open.running
+pub live is_opening = @unresumed is not none or check_and_open.running
 
 // This is a page ahead of `progress` from when the page is won until it's turned.
 var latest = @progress
@@ -157,7 +157,7 @@ fn give_up_link_for(id: Str) {
 
 pub fn open(book: Book) {
   give_up_link_for(book.id)
-  bind_and_open.stop()
+  check_and_open.stop()
   @unresumed = none
   @slot.change(it => it.open_book = copy book.id)
   if book.id != @progress.book.id { show(progress_in(book)) }
@@ -169,16 +169,16 @@ task begin_visit {
   // The book that was last open may be one that's taken back.
   take_back_books()
   @unresumed = @private_books.get(@slot.value.open_book)
-  if @linked.value is some(written) { bind_and_open(written, :link) } else { resume_last_visit() }
+  if @linked.value is some(written) { check_and_open(written, :link) } else { resume_last_visit() }
 }
 
 fn resume_last_visit() {
-  if @unresumed is some(written) { bind_and_open(written, :last_visit) }
+  if @unresumed is some(written) { check_and_open(written, :last_visit) }
 }
 
 pub fn open_private(written: Manuscript) {
   give_up_link_for(written.book_id())
-  bind_and_open(written, :the_shelf)
+  check_and_open(written, :the_shelf)
 }
 
 // Shelves a manuscript whose pages have all been judged sound, if it's new, and opens it.
@@ -191,29 +191,30 @@ pub fn publish(written: Manuscript) {
 pub fn open_linked(written: Manuscript) {
   give_up_link_for(written.book_id())
   @linked.set(copy written)
-  bind_and_open(written, :link)
+  check_and_open(written, :link)
 }
 
-// Binding can take seconds, so it's done in a worker. The player may choose another book meanwhile.
-action bind_and_open(written: Manuscript, source: Source) {
+// The check can take seconds, so it's done in a worker. The player may choose another book
+// meanwhile.
+action check_and_open(written: Manuscript, source: Source) {
   restart if running
 
-  bound = if written.book_id() == @progress.book.id {
+  checked = if written.book_id() == @progress.book.id {
     some(@progress.book)
   } else {
-    await worker.run(() => written.bind()) else written.bind()
+    await worker.run(() => written.checked_book()) else written.checked_book()
   }
 
   if source == :last_visit { @unresumed = none }
   if source == :link { @linked.set(none) }
-  book = bound else {
+  book = checked else {
     toasts.show("That book breaks the rules, so it can't be opened.", kind: :error, duration: 12s)
     return resume_last_visit()
   }
 
   if source == :link { @shelf.change(it => it.add(written)) }
 
-  // It may have been removed while it was being bound.
+  // It may have been removed while it was being checked.
   if is_removed(book.id) { return resume_last_visit() }
   if source == :last_visit { return show(progress_in(book)) }
   open(book)

@@ -100,7 +100,7 @@ test "whatever a tab has missed, it loses nothing that's saved, and shows the pl
   now = stored_places(tab)
   for id, lines in missed.bookmarks { expect now.bookmarks[id].strip_prefix(lines) is not none }
 
-  // An edition leaves the shelf only when it's finished.
+  // The press moves on only when its newest edition is finished.
   expect now.edition == 1 or missed.progress_in(print_edition(1)).page is none
 
   shown = now.progress_in(book_on_show(tab))
@@ -119,7 +119,7 @@ test "wins that couldn't be saved are saved with the next one that can be" {
   expect place(tab) == "Keep the Light, Page 4 of 4"
 }
 
-test "a reload comes back to an edition that another tab has taken off the shelf" {
+test "a reload comes back to an edition that another tab has made a back number" {
   set_time_limit(120s)
   tab = open_at(print_edition(1), 5)
   open_tab("/").click("Open the next book")
@@ -129,7 +129,7 @@ test "a reload comes back to an edition that another tab has taken off the shelf
   expect place(tab) == "Edition No. 1, Page 2 of 5"
 }
 
-test "a visit begins at the place that was open, whichever edition is on the shelf" {
+test "a visit begins at the place that was open, whichever edition is the newest" {
   set_time_limit(120s)
   book = each(books + [print_edition(1), print_edition(12), print_edition(1_000_000)])
   tab = open_with([as_places(save_in(book, 2, edition: each(1, 12)))])

@@ -1,6 +1,5 @@
 // The private books that have been bound here, or have come by a link. Their answers aren't kept,
-// so each is bound again when it's opened, and nothing that's saved can lead a player to a dead
-// end.
+// so each is checked when it's opened, and nothing that's saved can lead a player to a dead end.
 import json { Json }
 import ./rules/manuscript { Manuscript }
 

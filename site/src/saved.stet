@@ -48,7 +48,7 @@ pub fn Saved.back_numbers(self) -> List<Int> {
   lower + higher.map(it => Int(it)).sorted_by(it => -it)
 }
 
-// Whether each page that's been won in a book has its star. Printing and binding are slow, so this
+// Whether each page that's been won in a book has its star. Printing and checking are slow, so this
 // takes the saved lines on trust, as it can while an id names the same book for good.
 pub fn Saved.stars_in(self, id: Str) -> List<Bool> { @lines_in(id).map(line => line.has_star) }
 

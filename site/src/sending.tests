@@ -90,7 +90,7 @@ fn all_saved(tab: BrowserTab) -> List<Text?> {
   [tab.stored(:local, places_key), tab.stored(:local, shelf_key)]
 }
 
-test "a link that's cut short, or whose book can't be bound, gets a notice and changes nothing" {
+test "a link that's cut short, or whose book fails its check, gets a notice and changes nothing" {
   set_time_limit(120s)
   tab = open_tab("/")
   win_with(tab, "THE STONE LIGHT FALLS")

@@ -5,7 +5,7 @@ import ./words { Word }
 import ./worm { survives, survivors }
 
 // A book that comes with its answers, and hasn't been checked yet.
-pub data Unbound { id: Text, title: Text, drafts: List<Draft> }
+pub data UncheckedBook { id: Text, title: Text, drafts: List<Draft> }
 
 pub type Book { pub readonly id: Text, pub readonly title: Text, pub readonly drafts: List<Draft> }
   // Every page can be won, whichever winning sentences came before it.
@@ -19,7 +19,7 @@ pub fn Book.new(take id: Text, take title: Text, take drafts: List<Draft>) -> Bo
 }
 
 // Returns none if there are no pages, or if some win might lead to a page that has no answer.
-pub fn Unbound.bind(self) -> Book? {
+pub fn UncheckedBook.checked_book(self) -> Book? {
   claim if result is some(book) {
     book.id == @id and book.title == @title and book.drafts == @drafts
   }

@@ -40,28 +40,27 @@ fn draft(fresh: Str, save: Str, lose: Str, answer: Str) -> Draft {
   Draft { fresh: tiles(fresh), goal, answers: [tiles(answer)], note: "" }
 }
 
-fn can_bind(drafts: [Draft]) -> Bool { Unbound { id: "", title: "", drafts }.bind() is not none }
+fn passes(drafts: [Draft]) -> Bool {
+  UncheckedBook { id: "", title: "", drafts }.checked_book() is not none
+}
 
-test "a book isn't bound if some win leads to a dead end" {
+test "a book fails its check if some win leads to a dead end" {
   // PAST is left to the player here, and the draft's own answer spares it.
   first =
     draft("THE CALM GIANT WAVES PAST SHIPS", "GIANT", "CALM", "THE CALM GIANT WAVES PAST SHIPS")
-  expect can_bind([first, draft("OLD", "GIANT", "OLD", "THE OLD GIANT WAVES PAST SHIPS")])
+  expect passes([first, draft("OLD", "GIANT", "OLD", "THE OLD GIANT WAVES PAST SHIPS")])
 
   // The first of these has nothing to save if PAST is eaten, and the second no answer if it's
   // spared.
-  expect not can_bind([first, draft("OLD", "PAST", "OLD", "THE OLD GIANT WAVES PAST SHIPS")])
-  expect not can_bind([first, draft("OLD", "GIANT", "OLD", "THE OLD GIANT WAVES SHIPS")])
+  expect not passes([first, draft("OLD", "PAST", "OLD", "THE OLD GIANT WAVES PAST SHIPS")])
+  expect not passes([first, draft("OLD", "GIANT", "OLD", "THE OLD GIANT WAVES SHIPS")])
 }
 
-test "a book isn't bound with no pages, or if a new word is one that survived" {
+test "a book fails its check with no pages, or if a new word is one that survived" {
   first = draft("THE LIGHT STONE FALLS", "LIGHT", "STONE", "THE STONE LIGHT FALLS")
-  expect not can_bind([])
-  expect can_bind([first, draft("STONE", "LIGHT", "STONE", "THE STONE LIGHT FALLS")])
-  expect not can_bind([
-    first,
-    draft("STONE LIGHT", "FALLS", "STONE", "THE STONE LIGHT LIGHT FALLS"),
-  ])
+  expect not passes([])
+  expect passes([first, draft("STONE", "LIGHT", "STONE", "THE STONE LIGHT FALLS")])
+  expect not passes([first, draft("STONE LIGHT", "FALLS", "STONE", "THE STONE LIGHT LIGHT FALLS")])
 }
 
 test "a page takes the answer that suits its tiles, and its nudge comes from that" {

@@ -85,11 +85,11 @@ pub fn every_route_works(drafts: [Draft], carried: [Word]) -> Bool {
 
   draft = drafts.first() else return true
   page = draft.lay_out(carried) else return false
-  hands = draft.outcomes(page.tiles)
-  for at, hand in hands {
-    invariant every tried in hands[..at] { can_be_finished(drafts[1..], tried) }
+  outcomes = draft.outcomes(page.tiles)
+  for at, left in outcomes {
+    invariant every tried in outcomes[..at] { can_be_finished(drafts[1..], tried) }
 
-    if not every_route_works(drafts[1..], hand) { return false }
+    if not every_route_works(drafts[1..], left) { return false }
   }
 
   prove every words: List<Word> {
@@ -97,9 +97,9 @@ pub fn every_route_works(drafts: [Draft], carried: [Word]) -> Bool {
       can_be_finished(drafts[1..], words.filter(word => survives(words, word)))
     }
   } by {
-    hand = page.tiles.filter(word => survives(words, word))
-    prove hands.has(hand)
-    order_is_ignored(drafts[1..], hand, words.filter(word => survives(words, word)))
+    left = page.tiles.filter(word => survives(words, word))
+    prove outcomes.has(left)
+    order_is_ignored(drafts[1..], left, words.filter(word => survives(words, word)))
   }
 
   true

@@ -1,14 +1,14 @@
 // The books on the shelf.
-import ./book { Book, Unbound }
+import ./book { Book, UncheckedBook }
 import ./draft { Draft }
 import ./page { Goal }
 
-// This is worked out by the build, which stops if a book can't be bound.
+// This is worked out by the build, which stops if a book fails its check.
 pub const books: List<Book> = [keep_the_light, giants_doubt, garden_path, rose].map(
-  written => written.bind() else panic("a page of {written.title} may have no answer")
+  written => written.checked_book() else panic("a page of {written.title} may have no answer")
 )
 
-const keep_the_light = Unbound {
+const keep_the_light = UncheckedBook {
   id: "light",
   title: "Keep the Light",
   drafts: [
@@ -46,7 +46,7 @@ const keep_the_light = Unbound {
   ],
 }
 
-const giants_doubt = Unbound {
+const giants_doubt = UncheckedBook {
   id: "giant",
   title: "The Giant's Doubt",
   drafts: [
@@ -93,7 +93,7 @@ const giants_doubt = Unbound {
   ],
 }
 
-const garden_path = Unbound {
+const garden_path = UncheckedBook {
   id: "garden",
   title: "The Garden Path",
   drafts: [
@@ -130,7 +130,7 @@ const garden_path = Unbound {
   ],
 }
 
-const rose = Unbound {
+const rose = UncheckedBook {
   id: "rose",
   title: "A Rose by Any Other Job",
   drafts: [

@@ -18,7 +18,7 @@ fn count_hands(pages: [Page]) -> Int {
   Set.of(pages.map(page => page.tiles.sorted_by(word => Int(word)))).size
 }
 
-// A page leaves out a word that isn't among its tiles, so a slip in a draft would go unseen.
+// A page leaves out a word that isn't among its tiles, so a mistake in a draft would go unseen.
 test "a word drops out of a goal only if the page before left it to the player" {
   set_time_limit(120s)
   var dropped = List<Text>()

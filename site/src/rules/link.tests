@@ -9,7 +9,7 @@ test "the first link opens the book that it always has, under the same id" {
   written.pages[0].note = "\"Ding\"\n\\ / \t\u{1}🔔"
   expect manuscript_in(first_link) == written.fair_copy()
   expect fragment_for(written.fair_copy()) == first_link
-  expect written.bind()?.id == first_link_id
+  expect written.checked_book()?.id == first_link_id
 }
 
 // An id depends on the order of the marks, so each later word is marked along with its neighbors.
@@ -22,7 +22,7 @@ test "so does a link with the words that came later" {
   ])
   [link, id] = later_link.lines() else panic("there's a link and an id")
   expect manuscript_in(link) == written.fair_copy() and fragment_for(written.fair_copy()) == link
-  expect written.bind()?.id == id
+  expect written.checked_book()?.id == id
 }
 
 test "a link reads back, and has only letters and digits at its end" (written: Manuscript) {

@@ -69,8 +69,13 @@ pub fn Manuscript.words_for(self, at: Size) -> List<Word> {
   words
 }
 
-// A limit that isn't kept. `at` is the position of a page.
-pub type Slip = no_title | long_title | page_count | long_note(at: Size) | marked_twice(at: Size)
+// A limit that a manuscript doesn't keep. `at` is the position of a page.
+pub type BrokenLimit =
+  | no_title
+  | long_title
+  | page_count
+  | long_note(at: Size)
+  | marked_twice(at: Size)
 
 pub fn Manuscript.trimmed_title(self) -> Text { unicode.trim(@title) }
 
@@ -81,7 +86,7 @@ pub spec fn Manuscript.keeps_limits(self) -> Bool {
   }
 }
 
-pub fn Manuscript.first_slip(self) -> Slip? {
+pub fn Manuscript.first_broken_limit(self) -> BrokenLimit? {
   claim (result is none) == @keeps_limits()
 
   length = @trimmed_title().char_count()
@@ -138,8 +143,9 @@ pub spec fn has_no_faulty_hand(pages: [Plan], carried: [Word]) -> Bool {
   }
 }
 
-// Returns none if a limit isn't kept, or if some hand is faulty. It may take seconds.
-pub fn Manuscript.bind(self) -> Book? {
+// The check that a private book has to pass before it's played. It returns none if a limit
+// isn't kept, or if some hand is faulty. It may take seconds.
+pub fn Manuscript.checked_book(self) -> Book? {
   claim (result is not none) == (@keeps_limits() and has_no_faulty_hand(@pages, []))
 
   // It's the book that was written.
@@ -155,7 +161,7 @@ pub fn Manuscript.bind(self) -> Book? {
       }
   }
 
-  if @first_slip() is not none { return none }
+  if @first_broken_limit() is not none { return none }
   fair = @fair_copy()
   proof only_marks_matter(fair.pages, @pages, [])
   Book(@book_id(), fair.title, try draft_pages(fair.pages, ways_onto_first_page()))

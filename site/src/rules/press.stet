@@ -1,7 +1,7 @@
 // The press prints new books. It deals some tiles, tries every sentence that they make, and asks
 // for the dinner that's hardest to arrange.
 import random { Rng }
-import ./book { Book, Unbound }
+import ./book { Book, UncheckedBook }
 import ./draft { Draft }
 import ./grammar { readings }
 import ./page { Goal }
@@ -57,7 +57,7 @@ fn deal_book(number: Int, edit dice: Rng) -> Book? {
     drafts.push(draft)
   }
 
-  Unbound { id: "edition-{number}", title: edition_title(number), drafts }.bind()
+  UncheckedBook { id: "edition-{number}", title: edition_title(number), drafts }.checked_book()
 }
 
 fn deal_page(carried: [Word], size: Int, unused: [Word], edit dice: Rng) -> Draft? {

@@ -32,7 +32,7 @@ test "no page of an edition begins solved, whichever winning sentences came befo
   for page in ways.flat_map(it => it) { expect not page.goal.is_met_by(Arrangement(page).words) }
 }
 
-// The press would go on dealing for ever if its books were never fit to bind.
+// The press would go on dealing for ever if its books never passed their check.
 test "an edition's first deal makes a whole book" (number: Edition) {
   set_time_limit(120s)
   var dice = random.new(number)

@@ -8,9 +8,9 @@ import ./worm { survivors }
 // Lays out a page for every row of survivors that can reach it, by trying every order of the tiles
 // on the page before. The result has a list for each draft.
 pub fn ways_onto_each_page(book: Book) -> List<List<Page>> {
-  var hands: List<List<Word>> = [[]], ways = List<List<Page>>()
+  var arrivals: List<List<Word>> = [[]], ways = List<List<Page>>()
   for draft in book.drafts {
-    pages = hands.map(hand => draft.lay_out(hand) else panic("no answer to: {draft.note}"))
+    pages = arrivals.map(carried => draft.lay_out(carried) else panic("no answer to: {draft.note}"))
     var next = Set<List<Word>>()
     for page in pages {
       for order in every_order(page.tiles) {
@@ -19,8 +19,8 @@ pub fn ways_onto_each_page(book: Book) -> List<List<Page>> {
     }
 
     ways.push(pages)
-    hands = []
-    for hand in next { hands.push(hand) }
+    arrivals = []
+    for carried in next { arrivals.push(carried) }
   }
 
   ways

@@ -1,5 +1,5 @@
-// The part of the shelf that's for the books that players write. A book isn't bound again until
-// it's opened.
+// The part of the shelf that's for the books that players write. A book isn't checked until it's
+// opened.
 import icons { Icon }
 import widgets/dialog
 import widgets/toasts

@@ -3,7 +3,7 @@ import icons { Icon }
 import widgets/dialog
 import ../binding
 import ../proofreader { proofreader }
-import ../rules/manuscript { Slip, longest_note, longest_title, most_pages }
+import ../rules/manuscript { BrokenLimit, longest_note, longest_title, most_pages }
 import ../writing
 import ./hands { Hands }
 import ./marks { Marks }
@@ -13,8 +13,8 @@ pub view Study(on.close) {
   live pages = writing.manuscript.pages
   live reader = proofreader(@pages)
 
-  live obstacle = if writing.manuscript.first_slip() is some(slip) {
-    some(complaint(slip))
+  live obstacle = if writing.manuscript.first_broken_limit() is some(broken) {
+    some(complaint(broken))
   } else {
     @reader.faulty_page.map(at => "Page {at + 1} has a faulty hand.")
   }
@@ -147,8 +147,8 @@ fn is_double(first: PointerEvent, second: PointerEvent) -> Bool {
     and (second.client_y - first.client_y).abs() < 30.0
 }
 
-fn complaint(slip: Slip) -> Text {
-  match slip {
+fn complaint(broken: BrokenLimit) -> Text {
+  match broken {
     :no_title => "The book needs a title."
     :long_title => "The title is too long."
     :page_count => "A book has 1 to {most_pages} pages."
