@@ -1,8 +1,8 @@
 // A Bind that's waiting for the last page to be judged. It binds the manuscript that it was chosen
 // on, or nothing.
 import storage
-import widgets/toasts
 import ./game
+import ./notices
 import ./rules/manuscript { Manuscript }
 import ./writing
 
@@ -40,10 +40,10 @@ pub fn abandon() {
   }
 }
 
-// A toast with a button goes when its action is stopped, so this one can't outlast the next Bind.
+// The next Bind stops this, and so takes its notice down.
 action cancel(notice: Text) {
   restart if running
 
   @slot.set(none)
-  _ = await toasts.show_with_button(notice, "OK", kind: :warning, duration: 12s)
+  await notices.warn_until_stopped(notice)
 }

@@ -2,8 +2,8 @@
 import json
 import storage
 import worker
-import widgets/toasts
 import ./attempt { Attempt, Play }
+import ./notices
 import ./private_shelf { PrivateShelf }
 import ./rules/book { Book, Line, Progress }
 import ./rules/library { books }
@@ -19,18 +19,8 @@ live slot = storage.slot("adjective-eater", Saved {}, on.outside_change: catch_u
 live shelf =
   storage.slot("adjective-eater-private", PrivateShelf {}, on.outside_change: follow_shelf())
 
-// A slot that can't be read gives its default, which would pass for a first visit.
-task report_damaged_places {
-  run while @slot.is_unreadable
-
-  toasts.show("Your saved places couldn't be read.", kind: :error, duration: 12s)
-}
-
-task report_damaged_shelf {
-  run while @shelf.is_unreadable
-
-  toasts.show("Your shelf of private books couldn't be read.", kind: :error, duration: 12s)
-}
+live places_damage = notices.damage_report("saved places", @slot.is_unreadable)
+live shelf_damage = notices.damage_report("shelf of private books", @shelf.is_unreadable)
 
 // By their ids, newest first.
 pub live private_books = Map.of(@shelf.value.books, book => (book.book_id(), book))
@@ -152,7 +142,7 @@ fn give_up_link_for(id: Str) {
   @linked.set(none)
   if dropped.book_id() == id or @private_books.has(dropped.book_id()) { return }
   notice = "“{dropped.trimmed_title()}” wasn't put on your shelf. To get it, open its link again."
-  toasts.show(notice, kind: :warning, duration: 12s)
+  notices.warn(notice)
 }
 
 pub fn open(book: Book) {
@@ -208,7 +198,7 @@ action check_and_open(written: Manuscript, source: Source) {
   if source == :last_visit { @unresumed = none }
   if source == :link { @linked.set(none) }
   book = checked else {
-    toasts.show("That book breaks the rules, so it can't be opened.", kind: :error, duration: 12s)
+    notices.error("That book breaks the rules, so it can't be opened.")
     return resume_last_visit()
   }
 

@@ -3,6 +3,7 @@
 import json { Json }
 import ./attempt { Attempt, Play }
 import ./rules/book { Book, Line, Progress, resume }
+import ./rules/press { edition_id, number_in_id }
 import ./rules/words { parse, spell }
 
 pub data SavedLine { sentence: Text, has_star: Bool }
@@ -25,8 +26,7 @@ Saved is Json
 fn edition_number(id: Str) -> Edition? {
   claim every number: Edition { (result == number) == (id == "edition-{number}") }
 
-  number = try Edition.of(try id.strip_prefix("edition-")?.to_int())
-  if id == "edition-{number}" { number } else { none }
+  Edition.of(try number_in_id(id))
 }
 
 pub fn Saved.open_edition(self) -> Edition? { edition_number(@open_book) }
@@ -142,7 +142,7 @@ pub fn Saved.move_on_from(edit self, book: Book) {
     == (book.id == "edition-{old @edition}" and (old self).progress_in(book).page is none)
   claim identical(self, Saved { ..old self, edition: @edition })
 
-  if book.id == "edition-{@edition}" and @progress_in(book).page is none {
+  if book.id == edition_id(@edition) and @progress_in(book).page is none {
     @edition = Edition.of(@edition + 1) else 1
   }
 }

@@ -1,8 +1,8 @@
 // Links to private books, going out and coming in.
 import browser
 import router
-import widgets/toasts
 import ./game
+import ./notices
 import ./rules/link { fragment_for, is_link, manuscript_in }
 import ./rules/manuscript { Manuscript }
 
@@ -16,8 +16,7 @@ pub fn follow_link() {
   if manuscript_in(router.fragment()) is some(book) {
     game.open_linked(book)
   } else {
-    notice = "That link is cut short or damaged, so there's no book in it. Ask for it again."
-    toasts.show(notice, kind: :error, duration: 12s)
+    notices.error("That link is cut short or damaged, so there's no book in it. Ask for it again.")
   }
 
   // The link is taken out of the address, so that a reload doesn't follow it again. That waits if

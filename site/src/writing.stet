@@ -1,7 +1,7 @@
 // The manuscript. It's saved apart from the player's places, so that typing doesn't write those,
 // and moving a tile doesn't write this.
 import storage
-import widgets/toasts
+import ./notices
 import ./rules/hand { Plan }
 import ./rules/manuscript { Manuscript, Mark }
 import ./rules/words { Word }
@@ -9,11 +9,7 @@ import ./rules/words { Word }
 live slot = storage.slot("adjective-eater-manuscript", Manuscript {})
 
 // This doesn't wait for the manuscript to be opened, since "Edit a copy" saves over it first.
-task report_damaged_manuscript {
-  run while @slot.is_unreadable
-
-  toasts.show("Your manuscript couldn't be read.", kind: :error, duration: 12s)
-}
+live damage = notices.damage_report("manuscript", @slot.is_unreadable)
 
 pub live manuscript = @slot.value
 

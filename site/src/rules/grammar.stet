@@ -1,5 +1,6 @@
 // The grammar. It reads from left to right, and `step` says which job the next word may take.
 // A reading is a job for each word, by which those steps get to the end of a sentence.
+import ./lists { each_after }
 import ./words { Job, Pattern, Word }
 
 pub type Reading = List<Job>
@@ -137,13 +138,4 @@ fn readings_from(stage: Stage, words: [Word]) -> List<Reading> {
   }
 
   found
-}
-
-// Puts `first` at the front of each ending.
-fn each_after(first: Job, endings: [Reading]) -> List<Reading> {
-  claim every jobs: Reading {
-    result.has(jobs) == (jobs.first() == first and endings.has(jobs[1..]))
-  }
-
-  endings.map(ending => [first] + ending)
 }

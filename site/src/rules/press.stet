@@ -30,6 +30,17 @@ const edible = stock.filter(word => word.can_be(:adjective))
 const staples =
   stock.filter(word => word.can_be(:noun) and word.can_be(:verb) and not word.can_be(:adjective))
 
+const id_prefix = "edition-"
+
+// A place is saved under this, so it has to be the same in every later version.
+pub fn edition_id(number: Int) -> Text { "{id_prefix}{number}" }
+
+// The number of the edition with this id, if there is one.
+pub fn number_in_id(id: Str) -> Int? {
+  number = try id.strip_prefix(id_prefix)?.to_int()
+  if id == edition_id(number) { number } else { none }
+}
+
 pub fn edition_title(number: Int) -> Text { "Edition No. {number}" }
 
 // The same number always gives the same book.
@@ -57,7 +68,7 @@ fn deal_book(number: Int, edit dice: Rng) -> Book? {
     drafts.push(draft)
   }
 
-  UncheckedBook { id: "edition-{number}", title: edition_title(number), drafts }.checked_book()
+  UncheckedBook { id: edition_id(number), title: edition_title(number), drafts }.checked_book()
 }
 
 fn deal_page(carried: [Word], size: Int, unused: [Word], edit dice: Rng) -> Draft? {

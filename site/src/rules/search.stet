@@ -1,5 +1,6 @@
 // Finds the sentences that some tiles can make.
 import ./grammar { Reading, Stage, is_reading, reads_from, start, step }
+import ./lists { each_after }
 import ./words { Job, Word }
 
 pub fn sentences(tiles: [Word]) -> List<List<Word>> {
@@ -86,13 +87,4 @@ fn stages_after(stages: [Stage], word: Word) -> List<Stage> {
   }
 
   next
-}
-
-// Puts `first` at the front of each ending.
-fn each_after(first: Word, rests: [List<Word>]) -> List<List<Word>> {
-  claim every words: List<Word> {
-    result.has(words) == (words.first() == first and rests.has(words[1..]))
-  }
-
-  rests.map(rest => [first] + rest)
 }

@@ -3,7 +3,7 @@
 import widgets/list_keys { Move }
 import ../game
 import ../rules/book { Book }
-import ../rules/press { edition_pages, edition_title, print_edition }
+import ../rules/press { edition_id, edition_pages, edition_title, print_edition }
 import ./standing { standing }
 
 pub view BackNumbers(on.open: Book) {
@@ -23,7 +23,7 @@ pub view BackNumbers(on.open: Book) {
         <button
           id="back-number-{number}"
           class="plain back-number"
-          aria-current={if game.progress.book.id == "edition-{number}" { "true" }}
+          aria-current={if game.progress.book.id == edition_id(number) { "true" }}
           on.click={on.open(print_edition(number))}
           on.keydown={
             move = list_keys.move_for(event.key, :column) else return
@@ -32,7 +32,7 @@ pub view BackNumbers(on.open: Book) {
           }
         >
           <strong>{edition_title(number)}</strong>
-          <small>{standing(game.stars_in("edition-{number}"), edition_pages)}</small>
+          <small>{standing(game.stars_in(edition_id(number)), edition_pages)}</small>
         </button>
       </li>
     }
