@@ -8,8 +8,8 @@ import ./rules/press { print_edition, stock }
 import ./rules/search { sentences }
 import ./rules/words { Word }
 
-const golden_dictionary: Str = embed "golden/dictionary.txt"
-const golden_later_words: Str = embed "golden/later_words.txt"
+const golden_dealt_words: Str = embed "golden/dealt_words.txt"
+const golden_undealt_words: Str = embed "golden/undealt_words.txt"
 const golden_books: Str = embed "golden/books.txt"
 
 const pinned_editions: List<Int> = List.filled_by(20, at => at + 1) + [100, 1000, 65_536, 1_000_000]
@@ -20,17 +20,17 @@ fn entry(word: Word) -> Text {
 
 // The press deals by position, so even a new word or a new order reprints every edition.
 test "the press's words are the ones that the editions were printed from" {
-  expect stock.map(word => entry(word)) == golden_dictionary.lines().map(line => Text(line))
+  expect stock.map(word => entry(word)) == golden_dealt_words.lines().map(line => Text(line))
 }
 
 // A private book's id is worked out from its marks, in the dictionary's order.
-test "the dictionary still has its first words in their first order" {
+test "the dictionary has the press's words in the press's order" {
   expect Word.all.filter(word => stock.has(word)) == stock
 }
 
-test "the words that came later have the jobs that private books were bound with" {
-  later = Word.all.filter(word => not stock.has(word))
-  expect later.map(word => entry(word)) == golden_later_words.lines().map(line => Text(line))
+test "the words that the press doesn't deal have the jobs that private books were bound with" {
+  undealt = Word.all.filter(word => not stock.has(word))
+  expect undealt.map(word => entry(word)) == golden_undealt_words.lines().map(line => Text(line))
 }
 
 // Plays a book by its own answers, and describes each page.

@@ -39,7 +39,7 @@ test "a link opens its book in another browser, at that browser's place, and onl
   expect place(reader) == "The Garden Path, Page 1 of 4"
 }
 
-test "a book with the later words can be sent, and they're explained and hinted at" {
+test "words that the press doesn't deal can be sent in a book, and are explained and hinted at" {
   set_time_limit(120s)
   fragment = copy_link(open_bound(moonrise)).cut_text("/#").1 else panic("no fragment")
   reader = open_tab("/#{fragment}", browser: "reader")

@@ -1,4 +1,4 @@
-import ./hand_model { deal_pages, model_hands, model_win, sorted, with_later_words }
+import ./hand_model { deal_pages, model_hands, model_win, sorted, with_undealt_words }
 import ./model { tiles }
 import ./samples { bells_pages, dark_pages, long_pages, moonrise, plain_page, plan, wide_page }
 import ./words { spell }
@@ -80,7 +80,7 @@ test "the longest book has 1,556 answers to its first page, and 14 hands on each
 
 test "the hands are the model's, each once, and their routes and answers really win" (seed: Int) {
   set_time_limit(120s)
-  pages = each(deal_pages(seed), with_later_words(deal_pages(seed)))
+  pages = each(deal_pages(seed), with_undealt_words(deal_pages(seed)))
   (judged, modeled) = (judge_all(pages), model_hands(pages))
   expect judged.map(hands => hands.size) == modeled.map(hands => hands.size)
   for at, hands in judged {

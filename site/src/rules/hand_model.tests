@@ -85,7 +85,7 @@ pub fn deal_pages(seed: Int) -> List<Plan> {
   pages
 }
 
-table later_word(word: Word) -> Word {
+table undealt_word(word: Word) -> Word {
   :the   => :her
   :rings => :shadows
   :falls => :sings
@@ -98,12 +98,12 @@ table later_word(word: Word) -> Word {
 }
 
 // The same pages, with some of their words swapped for the eight that the press doesn't deal.
-pub fn with_later_words(pages: [Plan]) -> List<Plan> {
+pub fn with_undealt_words(pages: [Plan]) -> List<Plan> {
   pages.map(page => Plan {
-    fresh: page.fresh.map(later_word),
+    fresh: page.fresh.map(undealt_word),
     goal: Goal {
-      to_save: page.goal.to_save.map(later_word),
-      to_lose: page.goal.to_lose.map(later_word),
+      to_save: page.goal.to_save.map(undealt_word),
+      to_lose: page.goal.to_lose.map(undealt_word),
     },
   })
 }

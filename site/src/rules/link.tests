@@ -1,6 +1,6 @@
 import ./samples { awkward_title, bells, first_link, first_link_id, moonrise }
 
-const later_link: Str = embed "../golden/later_link.txt"
+const undealt_words_link: Str = embed "../golden/undealt_words_link.txt"
 
 // If this fails, the change would break links that have been sent, or lose the places saved in
 // their books. Don't just write the new answers into golden/.
@@ -12,15 +12,15 @@ test "the first link opens the book that it always has, under the same id" {
   expect written.checked_book()?.id == first_link_id
 }
 
-// An id depends on the order of the marks, so each later word is marked along with its neighbors.
-test "so does a link with the words that came later" {
+// An id depends on the order of the marks, so each undealt word is marked with its neighbors.
+test "so does a link with the words that the press doesn't deal" {
   var written = moonrise
   written.pages[0].goal.to_lose.push(:bears)
   written.pages[0].goal.to_save.extend([
     :her, :plain, :shadows, :sings, :smooth, :under, :my, :man, :near, :past, :quiet, :secret,
     :ships, :silver, :slow, :stars, :turns, :warm,
   ])
-  [link, id] = later_link.lines() else panic("there's a link and an id")
+  [link, id] = undealt_words_link.lines() else panic("there's a link and an id")
   expect manuscript_in(link) == written.fair_copy() and fragment_for(written.fair_copy()) == link
   expect written.checked_book()?.id == id
 }

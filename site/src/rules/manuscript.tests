@@ -1,4 +1,4 @@
-import ./hand_model { deal_pages, model_hands, with_later_words }
+import ./hand_model { deal_pages, model_hands, with_undealt_words }
 import ./model { tiles }
 import ./samples { bells, bells_ending_with, dark_pages, long_pages, plan, unwinnable_page }
 
@@ -65,7 +65,7 @@ test "a manuscript binds just when the model finds no fault, and then no win is 
   seed: Int,
 ) {
   set_time_limit(120s)
-  pages = each(deal_pages(seed), with_later_words(deal_pages(seed)))
+  pages = each(deal_pages(seed), with_undealt_words(deal_pages(seed)))
   modeled = model_hands(pages)
   is_sound = modeled.all(hands => hands.all((_, found) => found.to_int() is not none))
   bound = Manuscript { title: "Dealt", pages }.checked_book()

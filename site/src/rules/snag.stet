@@ -37,10 +37,21 @@ fn likeliest(partials: [PartialReading]) -> PartialReading {
     else panic("no partial reading is left")
 }
 
+// The partial readings that the player may have meant, given the word that they put next. A word
+// that can only be a noun has to end a noun phrase, so it picks out those that are waiting for one:
+// in GOLD MOON, GOLD is an adjective. No other word picks any out. MAN may be a verb, so in GOLD
+// MAN, GOLD may as well be its subject.
+fn meant_before(word: Word, partials: [PartialReading]) -> List<PartialReading> {
+  if word.jobs() != [:noun] { return partials }
+  awaiting_noun = partials.filter(partial => partial.expected().has(:noun))
+  if awaiting_noun.is_empty() { partials } else { awaiting_noun }
+}
+
+// No partial reading can take this word, so the snag is explained by the one that the player
+// likeliest meant. If the word can do a job that's expected there, only its number or a missing
+// determiner can be in the way.
 fn stuck_at(word: Word, partials: [PartialReading]) -> Snag {
-  // MOON can only be a noun, so in AMBER MOON the player must mean AMBER as an adjective.
-  awaiting_noun = partials.filter(it => word.jobs() == [:noun] and it.expected().has(:noun))
-  partial = likeliest(if awaiting_noun.is_empty() { partials } else { awaiting_noun })
+  partial = likeliest(meant_before(word, partials))
   expected = partial.expected()
   if expected.has(:verb) and word.can_be(:verb) { return partial.snag(:disagrees) }
   if expected.has(:noun) and word.can_be(:noun) { return partial.snag(:lacks_determiner) }
