@@ -1,37 +1,23 @@
 // The book that's open, and the player's place in each of the others.
-import json
 import storage
 import worker
 import ./attempt { Attempt, Play }
 import ./notices
-import ./private_shelf { PrivateShelf }
+import ./places
 import ./rules/book { Book, Line, Progress }
 import ./rules/library { books }
-import ./rules/manuscript { Manuscript, is_private }
+import ./rules/manuscript { Manuscript }
 import ./rules/press { print_edition }
 import ./rules/words { Word }
-import ./saved { Saved }
+import ./shelving
 
-live slot = storage.slot("adjective-eater", Saved {}, on.outside_change: catch_up())
-
-// This is apart from the places, so that a move doesn't write it, and an older version's tab can't
-// drop it.
-live shelf =
-  storage.slot("adjective-eater-private", PrivateShelf {}, on.outside_change: follow_shelf())
-
-live places_damage = notices.damage_report("saved places", @slot.is_unreadable)
-live shelf_damage = notices.damage_report("shelf of private books", @shelf.is_unreadable)
-
-// By their ids, newest first.
-pub live private_books = Map.of(@shelf.value.books, book => (book.book_id(), book))
-
-live edition_number = @slot.value.edition
+live edition_number = places.saved.edition
 pub live edition = print_edition(@edition_number)
 
-pub var progress = @slot.value.progress_in(last_opened())
+pub var progress = places.saved.progress_in(last_opened())
 
 // The private book that this visit begins in, until it's checked. `progress` only stands in for it.
-var unresumed: Manuscript? = @private_books.get(@slot.value.open_book)
+var unresumed: Manuscript? = shelving.books.get(places.saved.open_book)
 
 // The linked book that's being checked. The tab keeps it, so that a reload goes on to open it.
 live linked =
@@ -48,14 +34,14 @@ var latest = @progress
 var winning_attempt: Attempt? = none
 
 // This follows the save, so that a hint or a spoiled dinner in any tab counts in all of them.
-pub live attempt = @winning_attempt else @slot.value.attempt_at(@progress)
+pub live attempt = @winning_attempt else places.saved.attempt_at(@progress)
 
 // Counts the pages that have been laid out, so that each one gets a fresh desk.
 pub var sitting = 0
 
 fn last_opened() -> Book {
-  if @slot.value.open_edition() is some(number) { return print_edition(number) }
-  books.first_where(book => book.id == @slot.value.open_book) else books[0]
+  if places.saved.open_edition() is some(number) { return print_edition(number) }
+  books.first_where(book => book.id == places.saved.open_book) else books[0]
 }
 
 fn show(take next: Progress) {
@@ -66,60 +52,35 @@ fn show(take next: Progress) {
 }
 
 // Another tab may have played on in this book, or started it again.
-fn catch_up() {
-  theirs = @slot.value.progress_in(@latest.book)
+pub fn catch_up() {
+  theirs = places.saved.progress_in(@latest.book)
   if theirs.lines != @latest.lines { show(theirs) }
 }
 
-fn is_removed(id: Str) -> Bool { is_private(id) and not @private_books.has(id) }
-
-// A tab that's still running an older version can't read a shelf with a word that it doesn't know.
-// If it saves over one, the slot keeps that text under this key.
-const unread_shelf_key = "adjective-eater-private.unread"
-
-fn take_back_books() {
-  text = Storage.get(:local, unread_shelf_key) else return
-  earlier = json.try_decode<PrivateShelf>(text) else return
-  if @shelf.is_unreadable { return }
-  @shelf.change(it => it.take_back(earlier))
-  if not @shelf.has_failed { _ = Storage.set(:local, unread_shelf_key, none) }
+pub fn close_if_removed() {
+  if shelving.is_removed(@progress.book.id) { show(places.saved.progress_in(books[0])) }
 }
 
-fn follow_shelf() {
-  take_back_books()
-  if is_removed(@progress.book.id) { show(progress_in(books[0])) }
-}
-
-// A tab that hasn't heard that its book was removed mustn't save a place in it again.
-fn is_still_open(id: Text) -> Bool {
-  if is_private(id) {
-    // A place is no use without its book, so a shelf that couldn't be saved is tried again.
-    if @shelf.has_failed {
-      @shelf.change(_ => {})
-    } else {
-      @shelf.read_again()
-    }
-  }
-
-  id == @progress.book.id
-}
+pub fn is_open(id: Str) -> Bool { id == @progress.book.id }
 
 pub fn record(play: Play) {
-  if not is_still_open(copy @progress.book.id) { return }
-  place = copy @progress
-  @slot.change(it => it.record(place, play))
+  // A tab that hasn't heard that its book was removed mustn't save a place in it again.
+  id = copy @progress.book.id
+  shelving.sync_for(id)
+  if is_open(id) { places.record(copy @progress, play) }
 }
 
 pub fn win(words: [Word]) {
-  if not is_still_open(copy @progress.book.id) { return }
+  id = copy @progress.book.id
+  shelving.sync_for(id)
+  if not is_open(id) { return }
   served_at = @sitting
 
   // If there's a save that this tab hasn't heard of, it has to catch up before it moves on.
-  @slot.read_again()
+  places.read_again()
   if not @latest.turn(Line { words, has_star: @attempt.can_earn_star() }) { return }
   @winning_attempt = @attempt
-  reached = @latest
-  @slot.change(it => it.keep(reached))
+  places.keep(copy @latest)
 
   // If catching up cleared the desk, there's no dinner left to watch.
   if @sitting != served_at { show(@latest) }
@@ -130,17 +91,11 @@ pub fn turn_page() {
   Window.focus("folio")
 }
 
-pub fn progress_in(book: Book) -> Progress { @slot.value.progress_in(book) }
-
-pub fn back_numbers() -> List<Int> { @slot.value.back_numbers() }
-
-pub fn stars_in(id: Str) -> List<Bool> { @slot.value.stars_in(id) }
-
 // The player has chosen the book with this id, so a linked one isn't waited for any longer.
 fn give_up_link_for(id: Str) {
   dropped = copy @linked.value else return
   @linked.set(none)
-  if dropped.book_id() == id or @private_books.has(dropped.book_id()) { return }
+  if dropped.book_id() == id or shelving.books.has(dropped.book_id()) { return }
   notice = "“{dropped.trimmed_title()}” wasn't put on your shelf. To get it, open its link again."
   notices.warn(notice)
 }
@@ -149,16 +104,16 @@ pub fn open(book: Book) {
   give_up_link_for(book.id)
   check_and_open.stop()
   @unresumed = none
-  @slot.change(it => it.open_book = copy book.id)
-  if book.id != @progress.book.id { show(progress_in(book)) }
+  places.set_open_book(book.id)
+  if book.id != @progress.book.id { show(places.saved.progress_in(book)) }
 }
 
 type Source = last_visit | the_shelf | link
 
 task begin_visit {
   // The book that was last open may be one that's taken back.
-  take_back_books()
-  @unresumed = @private_books.get(@slot.value.open_book)
+  shelving.take_back_books()
+  @unresumed = shelving.books.get(places.saved.open_book)
   if @linked.value is some(written) { check_and_open(written, :link) } else { resume_last_visit() }
 }
 
@@ -173,7 +128,7 @@ pub fn open_private(written: Manuscript) {
 
 // Shelves a manuscript whose pages have all been judged sound, if it's new, and opens it.
 pub fn publish(written: Manuscript) {
-  @shelf.change(it => it.add(written))
+  shelving.add(written)
   open_private(written)
 }
 
@@ -202,19 +157,19 @@ action check_and_open(written: Manuscript, source: Source) {
     return resume_last_visit()
   }
 
-  if source == :link { @shelf.change(it => it.add(written)) }
+  if source == :link { shelving.add(written) }
 
   // It may have been removed while it was being checked.
-  if is_removed(book.id) { return resume_last_visit() }
-  if source == :last_visit { return show(progress_in(book)) }
+  if shelving.is_removed(book.id) { return resume_last_visit() }
+  if source == :last_visit { return show(places.saved.progress_in(book)) }
   open(book)
   Window.focus("folio")
 }
 
 pub fn remove(id: Text) {
   was_open = id == (@unresumed?.book_id() else @progress.book.id)
-  @shelf.change(it => it.remove(id))
-  @slot.change(it => it.discard(id))
+  shelving.remove(id)
+  places.discard(id)
   if was_open { open(books[0]) }
 }
 
@@ -225,7 +180,7 @@ pub fn open_next() {
   if books.find_where(book => book.id == finished.id) is some(at) {
     open(books.get(at + 1) else @edition)
   } else {
-    @slot.change(it => it.move_on_from(finished))
+    places.move_on_from(finished)
     open(@edition)
   }
 
@@ -234,9 +189,10 @@ pub fn open_next() {
 
 // Another book may have opened while the player was being asked, so this says which one they meant.
 pub fn start_again(id: Text) {
-  if not is_still_open(id) { return }
+  shelving.sync_for(id)
+  if not is_open(id) { return }
   book = copy @progress.book
-  @slot.change(it => it.rub_out(book))
+  places.rub_out(book)
   show(Progress(book))
   Window.focus("folio")
 }

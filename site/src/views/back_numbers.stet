@@ -2,12 +2,13 @@
 // are drawn, and an edition isn't printed until it's opened.
 import widgets/list_keys { Move }
 import ../game
+import ../places
 import ../rules/book { Book }
 import ../rules/press { edition_id, edition_pages, edition_title, print_edition }
 import ./standing { standing }
 
 pub view BackNumbers(on.open: Book) {
-  live numbers = game.back_numbers()
+  live numbers = places.saved.back_numbers()
 
   fn move_focus(move: Move, from: Size) {
     to = list_keys.item_after(move, from, @numbers.size, :stop, _ => true) else return
@@ -23,7 +24,7 @@ pub view BackNumbers(on.open: Book) {
         <button
           id="back-number-{number}"
           class="plain back-number"
-          aria-current={if game.progress.book.id == edition_id(number) { "true" }}
+          aria-current={if game.is_open(edition_id(number)) { "true" }}
           on.click={on.open(print_edition(number))}
           on.keydown={
             move = list_keys.move_for(event.key, :column) else return
@@ -32,7 +33,7 @@ pub view BackNumbers(on.open: Book) {
           }
         >
           <strong>{edition_title(number)}</strong>
-          <small>{standing(game.stars_in(edition_id(number)), edition_pages)}</small>
+          <small>{standing(places.saved.stars_in(edition_id(number)), edition_pages)}</small>
         </button>
       </li>
     }

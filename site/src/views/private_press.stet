@@ -4,8 +4,10 @@ import icons { Icon }
 import widgets/dialog
 import widgets/toasts
 import ../game
+import ../places
 import ../rules/manuscript { Manuscript }
 import ../sending { link_to }
+import ../shelving
 import ../writing
 import ./standing { standing }
 
@@ -44,22 +46,22 @@ pub view PrivatePress(on.open: Manuscript, on.write) {
       <Icon name={icons.feather}/>"Write a book"
     </button>
   </header>
-  if game.private_books.is_empty() {
+  if shelving.books.is_empty() {
     <p>"The books that you bind, and those that you're sent, are kept here."</p>
     return
   }
   <ul class="private-books" aria-labelledby="private-press-heading">
-    for id, book in game.private_books {
+    for id, book in shelving.books {
       <li>
         <button
           id="book-{id}"
           class="plain private-book"
-          aria-current={if game.progress.book.id == id { "true" }}
+          aria-current={if game.is_open(id) { "true" }}
           on.click={on.open(book)}
         >
           <strong>{book.title}</strong>
           " "
-          <small>{standing(game.stars_in(id), book.pages.size)}</small>
+          <small>{standing(places.saved.stars_in(id), book.pages.size)}</small>
         </button>
         <div role="group" aria-labelledby="book-{id}">
           <button class="ghost small" on.click={await copy_link(copy id, copy book)}>

@@ -1,6 +1,7 @@
 // The shelf, where the player chooses a book.
 import widgets/dialog
 import ../game
+import ../places
 import ../rules/book { Book }
 import ../rules/library { books }
 import ./back_numbers { BackNumbers }
@@ -46,11 +47,11 @@ pub view Shelf(on.close, on.write) {
 }
 
 view Cover(book: Book, index: Int, on.open) {
-  stars = game.progress_in(book).lines.map(line => line.has_star)
+  stars = places.saved.progress_in(book).lines.map(line => line.has_star)
 
   <button
     class="plain cover binding-{index}"
-    aria-current={if book.id == game.progress.book.id { "true" }}
+    aria-current={if game.is_open(book.id) { "true" }}
     on.click={on.open()}
   >
     <strong>{book.title}</strong>

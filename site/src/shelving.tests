@@ -1,4 +1,4 @@
-// Copying and removing private books.
+// Copying and removing private books, and keeping the shelf whole when other tabs save it.
 import test_tabs { BrowserTab, css, open_tab }
 import ./authoring {
   await_book, bind, choose, open_bound, open_manuscript, open_written, private_books, remove_book,
