@@ -4,7 +4,7 @@ import widgets/dialog
 import widgets/toasts
 import ./binding
 import ./game
-import ./sending
+import ./opening
 import ./sound
 import ./views/desk { Desk }
 import ./views/ending { Ending }
@@ -20,13 +20,13 @@ view Page() {
 
   // A link may also be pasted into a tab that's already open.
   task follow_links {
-    run while sending.has_link
+    run while opening.has_link
     restart on router.fragment()
 
     @is_at_shelf = false
     @is_reading_guide = false
     @is_writing = false
-    await sending.follow_link()
+    await opening.follow_link()
   }
 
   // This hears every way of closing the manuscript, even a reload.
@@ -55,9 +55,9 @@ view Page() {
         </button>
       </nav>
     </header>
-    <main class="book" class.opening={game.is_opening}>
+    <main class="book" class.opening={opening.is_checking}>
       <p class="wait" role="status">
-        if game.is_opening { "The worm is checking every page…" }
+        if opening.is_checking { "The worm is checking every page…" }
       </p>
       <div class="left-leaf"><Margin progress={game.progress}/></div>
       <div class="right-leaf">

@@ -1,9 +1,10 @@
 // A Bind that's waiting for the last page to be judged. It binds the manuscript that it was chosen
 // on, or nothing.
 import storage
-import ./game
 import ./notices
+import ./opening
 import ./rules/manuscript { Manuscript }
+import ./shelving
 import ./writing
 
 // The tab keeps this, so that a reload can say that the book wasn't bound.
@@ -30,7 +31,11 @@ pub fn finish(is_sound: Bool) -> Bool {
   }
 
   @slot.set(none)
-  if is_sound { game.publish(chosen) }
+  if is_sound {
+    shelving.add(chosen)
+    opening.open_private(chosen)
+  }
+
   is_sound
 }
 

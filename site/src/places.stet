@@ -4,12 +4,17 @@ import ./attempt { Play }
 import ./game
 import ./notices
 import ./rules/book { Book, Progress }
+import ./rules/press { print_edition }
 import ./saved { Saved }
 
 live slot = storage.slot("adjective-eater", Saved {}, on.outside_change: game.catch_up())
 live damage = notices.damage_report("saved places", @slot.is_unreadable)
 
 pub live saved = @slot.value
+
+// The number is a value of its own, so that a move doesn't print the edition again.
+live edition_number = @slot.value.edition
+pub live newest_edition = print_edition(@edition_number)
 
 pub fn read_again() { @slot.read_again() }
 

@@ -2,6 +2,7 @@
 import widgets/dialog
 import widgets/toasts
 import ../game
+import ../opening
 import ../rules/book { Progress }
 import ./bookworm { Figure }
 import ./poem { Poem }
@@ -16,7 +17,7 @@ pub view Ending(progress: Progress) {
       "{progress.stars()} of {progress.lines.size.with_noun("star", "stars")}."
     </p>
     <div class="row">
-      <button class="primary" on.click={game.open_next()}>"Open the next book"</button>
+      <button class="primary" on.click={opening.open_next()}>"Open the next book"</button>
       <button class="paper" on.click={await copy_poem(progress)}>"Copy the poem"</button>
       <button class="paper" on.click={await start_again(copy progress.book.id)}>
         "Start this book again"

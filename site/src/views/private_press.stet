@@ -4,6 +4,7 @@ import icons { Icon }
 import widgets/dialog
 import widgets/toasts
 import ../game
+import ../opening
 import ../places
 import ../rules/manuscript { Manuscript }
 import ../sending { link_to }
@@ -91,7 +92,7 @@ fn remove(id: Text, title: Text) {
     accept: "Remove it",
     is_destructive: true,
   ) {
-    game.remove(id)
+    opening.remove(id)
     Window.focus("write-a-book")
   }
 }

@@ -1,6 +1,7 @@
 // The shelf, where the player chooses a book.
 import widgets/dialog
 import ../game
+import ../opening
 import ../places
 import ../rules/book { Book }
 import ../rules/library { books }
@@ -15,12 +16,12 @@ pub view Shelf(on.close, on.write) {
       <button class="ghost" on.click={on.close()}>"Close"</button>
     </header>
     <div class="covers">
-      for index, book in books + [game.edition] key book.id {
+      for index, book in books + [places.newest_edition] key book.id {
         <Cover
           book={book}
           index={index}
           on.open={
-            game.open(book)
+            opening.open(book)
             on.close()
           }
         />
@@ -29,7 +30,7 @@ pub view Shelf(on.close, on.write) {
     <p>"The last book is fresh from the press. When you reach its end, the next is a new one."</p>
     <PrivatePress
       on.open={
-        game.open_private(value)
+        opening.open_private(value)
         on.close()
       }
       on.write={
@@ -39,7 +40,7 @@ pub view Shelf(on.close, on.write) {
     />
     <BackNumbers
       on.open={
-        game.open(value)
+        opening.open(value)
         on.close()
       }
     />
