@@ -29,12 +29,7 @@ view Page() {
     await opening.follow_link()
   }
 
-  // This hears every way of closing the manuscript, even a reload.
-  task abandon_bind {
-    run while not @is_writing
-
-    binding.abandon()
-  }
+  live binder = binding.binder(@is_writing, on.bound: @is_writing = false)
 
   <div class="table light">
     <header>
@@ -80,7 +75,7 @@ view Page() {
     if @is_at_shelf {
       <Shelf on.close={@is_at_shelf = false} on.write={@is_writing = true}/>
     }
-    if @is_writing { <Study on.close={@is_writing = false}/> }
+    if @is_writing { <Study binder={@binder} on.close={@is_writing = false}/> }
     if @is_reading_guide {
       <Guide words={game.progress.page?.tiles else []} on.close={@is_reading_guide = false}/>
     }

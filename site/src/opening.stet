@@ -118,7 +118,7 @@ fn arrive_from_shelf(checked: Book?) {
 fn arrive_by_link(written: Manuscript, checked: Book?) {
   @kept_link.set(none)
   book = checked else return refuse()
-  shelving.add(written)
+  shelving.add_linked(written)
   open(book)
   Window.focus("folio")
 }

@@ -17,7 +17,15 @@ pub live books = Map.of(@slot.value.books, book => (book.book_id(), book))
 
 pub fn is_removed(id: Str) -> Bool { is_private(id) and not @books.has(id) }
 
-pub fn add(written: Manuscript) { @slot.change(it => it.add(written)) }
+// Bind doesn't wait for the book to be checked, so it has to prove that it would pass.
+pub fn add_bound(written: Manuscript) {
+  proved require written.binds()
+
+  @slot.change(it => it.add(written))
+}
+
+// This is for a linked book that has just passed its check.
+pub fn add_linked(written: Manuscript) { @slot.change(it => it.add(written)) }
 
 pub fn remove(id: Text) { @slot.change(it => it.remove(id)) }
 

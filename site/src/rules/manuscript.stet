@@ -143,6 +143,9 @@ pub spec fn has_no_faulty_hand(pages: [Plan], carried: [Word]) -> Bool {
   }
 }
 
+// What Bind asks of a manuscript.
+pub spec fn Manuscript.binds(self) -> Bool { @keeps_limits() and has_no_faulty_hand(@pages, []) }
+
 // The check that a private book has to pass before it's played. It returns none if a limit
 // isn't kept, or if some hand is faulty. It may take seconds.
 pub fn Manuscript.checked_book(self) -> Book? {
@@ -228,7 +231,7 @@ proof fn sound_page_leads_on(draft: Draft, later: [Draft], carried: [Word]) {
   prove ([draft] + later)[1..] == later
 }
 
-proof fn only_marks_matter(pages: [Plan], others: [Plan], carried: [Word]) {
+pub proof fn only_marks_matter(pages: [Plan], others: [Plan], carried: [Word]) {
   require pages.size == others.size
   require every at in 0..pages.size {
     pages[at].fresh == others[at].fresh and have_same_marks(pages[at].goal, others[at].goal)
@@ -250,4 +253,11 @@ proof fn only_marks_matter(pages: [Plan], others: [Plan], carried: [Word]) {
       only_marks_matter(pages[1..], others[1..], left_by(words, tiles))
     }
   }
+}
+
+// The shelf holds a fair copy, and that's what is checked when the book is opened from there.
+pub proof fn fair_copy_binds_alike(written: Manuscript) {
+  claim written.fair_copy().binds() == written.binds()
+
+  only_marks_matter(written.fair_copy().pages, written.pages, [])
 }

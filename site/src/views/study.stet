@@ -2,29 +2,19 @@
 import icons { Icon }
 import widgets/dialog
 import ../binding
-import ../proofreader { proofreader }
 import ../rules/manuscript { BrokenLimit, longest_note, longest_title, most_pages }
 import ../writing
 import ./hands { Hands }
 import ./marks { Marks }
 import ./word_picker { WordPicker }
 
-pub view Study(on.close) {
+pub view Study(binder: binding.binder, on.close) {
   live pages = writing.manuscript.pages
-  live reader = proofreader(@pages)
 
   live obstacle = if writing.manuscript.first_broken_limit() is some(broken) {
     some(complaint(broken))
   } else {
-    @reader.faulty_page.map(at => "Page {at + 1} has a faulty hand.")
-  }
-
-  // Bind may be chosen before the last page has been judged.
-  task bind_once_judged {
-    run while binding.is_waiting
-
-    await until @reader.is_done or binding.is_stale
-    if binding.finish(@obstacle is none) { on.close() }
+    binder.faulty_page.map(at => "Page {at + 1} has a faulty hand.")
   }
 
   fn add_page() {
@@ -103,9 +93,9 @@ pub view Study(on.close) {
           </label>
         </div>
         <div class="verdict">
-          if @reader.hands.get(at) is some(hands) {
+          if binder.hands.get(at) is some(hands) {
             <Hands at={at} hands={hands}/>
-          } else if @reader.faulty_page is some(faulty) {
+          } else if binder.faulty_page is some(faulty) {
             <p>"This page isn't judged until page {faulty + 1} is mended."</p>
           } else {
             <p class="pending">"The worm is trying every sentence…"</p>
@@ -120,7 +110,7 @@ pub view Study(on.close) {
       <p class="readiness" role="status">
         {
           @obstacle
-            else if @reader.is_done {
+            else if binder.is_judged {
               "Every hand can be won."
             } else {
               "The worm is still at work…"
@@ -130,8 +120,8 @@ pub view Study(on.close) {
       <button
         class="primary"
         disabled={@obstacle is not none}
-        aria-busy={binding.is_waiting}
-        on.click={binding.begin()}
+        aria-busy={binder.is_waiting}
+        on.click={binder.bind()}
       >
         "Bind"
       </button>
