@@ -6,10 +6,12 @@ import ../rules/manuscript { BrokenLimit, longest_note, longest_title, most_page
 import ../writing
 import ./hands { Hands }
 import ./marks { Marks }
+import ./remove_page { RemovePage, double_press_guard }
 import ./word_picker { WordPicker }
 
 pub view Study(binder: binding.binder, on.close) {
   live pages = writing.manuscript.pages
+  live guard = double_press_guard()
 
   live obstacle = if writing.manuscript.first_broken_limit() is some(broken) {
     some(complaint(broken))
@@ -22,26 +24,11 @@ pub view Study(binder: binding.binder, on.close) {
     Window.focus("plan-{@pages.size - 1}")
   }
 
-  // The click that last removed a page.
-  var removal: PointerEvent? = none
-
-  // The rest of its double click or tap mustn't focus or select what has moved under the pointer.
-  fn begin_press(press: PointerEvent) {
-    first = @removal else return
-    if is_double(first, press) { press.prevent_default() } else { @removal = none }
-  }
-
-  fn remove_page(at: Size, click: PointerEvent) {
-    @removal = click
-    writing.remove_page(at)
-    Window.focus("plan-{min(at, @pages.size - 1)}")
-  }
-
   <dialog.Dialog
     class="study"
     aria-label="The manuscript"
     on.close={on.close()}
-    on.mousedown={begin_press(event)}
+    on.mousedown={@guard.hear(event)}
   >
     <header>
       <h2>"The manuscript"</h2>
@@ -66,17 +53,7 @@ pub view Study(binder: binding.binder, on.close) {
       <section class="plan" aria-labelledby="plan-{at}">
         <header>
           <h3 id="plan-{at}" tabindex="-1">"Page {at + 1}"</h3>
-          // The key makes each of these a new control once a page has gone, and Stet drops the rest
-          // of a double click or tap that lands on another control.
-          <button
-            key={@pages.size}
-            class="ghost small"
-            aria-label="Remove page {at + 1}"
-            disabled={@pages.size == 1}
-            on.click={remove_page(at, event)}
-          >
-            <Icon name={icons.trash_2}/>"Remove"
-          </button>
+          <RemovePage at={at} guard={@guard}/>
         </header>
         <div class="stack">
           <WordPicker at={at} words={page.fresh}/>
@@ -127,14 +104,6 @@ pub view Study(binder: binding.binder, on.close) {
       </button>
     </footer>
   </dialog.Dialog>
-}
-
-// Not every browser counts taps, so this also goes by milliseconds and pixels.
-fn is_double(first: PointerEvent, second: PointerEvent) -> Bool {
-  if second.click_count > 1 { return true }
-  second.time_stamp - first.time_stamp < 500.0
-    and (second.client_x - first.client_x).abs() < 30.0
-    and (second.client_y - first.client_y).abs() < 30.0
 }
 
 fn complaint(broken: BrokenLimit) -> Text {
