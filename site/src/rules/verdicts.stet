@@ -1,6 +1,6 @@
 // Judging a manuscript a page at a time, as it's written. Each verdict names the pages that it's
 // about, and only this file can make one, so one that's out of date can't pass for another.
-import ./hand { Plan, Verdict, Ways, can_leave, is_sound, left_by, ways_onto_first_page, wins }
+import ./hand { Plan, Verdict, Ways, can_leave, is_sound, ways_onto_first_page }
 import ./manuscript { Manuscript, fair_copy_binds_alike, has_no_faulty_hand, only_marks_matter }
 import ./words { Word }
 
@@ -43,14 +43,14 @@ pub fn Trial.judge(self) -> Judged {
         == (not verdict.is_faulty() and all_lead_through(verdict.onward, pages[opening.size..]))
     }
   } by {
-    prove @earlier.is_prefix_of(pages)
-    prove pages[@earlier.size..] == [@page] + pages[opening.size..]
     verdict_leads_on(@page, @ways, verdict.onward, pages[opening.size..])
   }
 
   Judged { opening, verdict }
 }
 
+// The ways lead through a page and those after it just when each hand is sound, and the ways onward
+// lead through the rest.
 proof fn verdict_leads_on(page: Plan, ways: Ways, onward: Ways, later: [Plan]) {
   require every left: List<Word> {
     onward.has(left) == any carried, _ in ways { can_leave(carried + page.fresh, page.goal, left) }
@@ -60,20 +60,12 @@ proof fn verdict_leads_on(page: Plan, ways: Ways, onward: Ways, later: [Plan]) {
     == ((every carried, _ in ways { is_sound(carried + page.fresh, page.goal) })
       and all_lead_through(onward, later))
 
-  prove ([page] + later)[1..] == later
   prove every carried, _ in ways {
     tiles = carried + page.fresh
     has_no_faulty_hand([page] + later, carried)
       == (is_sound(tiles, page.goal) and every left: List<Word> {
         if can_leave(tiles, page.goal, left) { has_no_faulty_hand(later, left) }
       })
-  } by {
-    tiles = carried + page.fresh
-    prove every words: List<Word> {
-      if is_sound(tiles, page.goal) and wins(words, tiles, page.goal) {
-        can_leave(tiles, page.goal, left_by(words, tiles))
-      }
-    }
   }
 }
 
@@ -121,6 +113,5 @@ pub fn approve(judged: [Judged], written: Manuscript) -> Bool {
   proof fair_copy_binds_alike(written)
   count = count_up_to_date(judged, puzzles)
   last = judged[..count].last() else return false
-  prove last.opening.is_prefix_of(puzzles)
   written.first_broken_limit() is none and count == puzzles.size and not last.verdict.is_faulty()
 }
